@@ -1,0 +1,48 @@
+// Points and directions on a sphere of radius 1. The y axis points up, and z at the audience.
+import vectors { vec3 }
+
+pub type Vector = vectors.Vec3<F64>
+
+// A place in degrees. Latitude 90 is the top. Longitude 0 faces the audience, and 90 is on their
+// right.
+pub data Place { latitude: F64, longitude: F64 }
+
+pub fn unit(direction: Vector) -> Vector {
+  direction.normalize() else panic("a direction has a length")
+}
+
+pub fn place_of(point: Vector) -> Place {
+  Place {
+    latitude: point.y.atan2(point.x.hypot(point.z)).to_degrees(),
+    longitude: point.x.atan2(point.z).to_degrees(),
+  }
+}
+
+pub fn Place.point(self) -> Vector {
+  up = @latitude.to_radians()
+  around = @longitude.to_radians()
+  vec3(up.cos() * around.sin(), up.sin(), up.cos() * around.cos())
+}
+
+// The direction in which longitude grows.
+pub fn Place.east(self) -> Vector {
+  around = @longitude.to_radians()
+  vec3(around.cos(), 0.0, -around.sin())
+}
+
+// The direction in which latitude grows.
+pub fn Place.north(self) -> Vector { @point().cross(@east()) }
+
+test "seen from the audience, east is to the right and north is up" {
+  front = Place { latitude: 0, longitude: 0 }
+  expect front.point() == vec3(0.0, 0.0, 1.0)
+  expect front.east() == vec3(1.0, 0.0, 0.0)
+  expect front.north() == vec3(0.0, 1.0, 0.0)
+}
+
+test "a place is found again from its point" {
+  place = Place { latitude: each(-89.0, 0.0, 35.0), longitude: each(-170.0, 0.0, 90.0) }
+  found = place_of(place.point())
+  expect found.latitude.is_near(place.latitude, 1e-9)
+  expect found.longitude.is_near(place.longitude, 1e-9)
+}
