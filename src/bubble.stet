@@ -1,0 +1,115 @@
+// A bubble's life, one step at a time: its film drains, dries and drips until it pops.
+import ./film { Film, Units }
+import ./grid { Grid }
+import ./recipe { Nanometers, Recipe }
+import ./transport
+
+// No step is longer than a tick, or runs past the end of one.
+pub const tick = 20ms
+
+// How fast an upright film of ordinary mix slides down, in centimeters a second.
+const sliding_speed = 0.25
+
+// The underside can hold a film of this many nanometers. Any more drips off.
+pub const dripping_thickness = 3000
+
+type SquareMicrometers = Int where it > 0
+
+pub type Bubble {
+  pub readonly recipe: Recipe,
+  pub readonly areas: List<SquareMicrometers>,
+  pub readonly film: Film,
+  pub readonly steps: Int = 0,
+  pub readonly age: Duration = 0s,
+  pub readonly hole: Int?,  // The cell where the film failed.
+}
+  claim @film.cells.size == @areas.size
+  // A bubble that hasn't popped has no cell below the breaking thickness.
+  claim if @hole is none {
+    every cell, units in @film.cells { units >= @recipe.breaking * @areas[cell] }
+  }
+  // One that has popped has its hole in such a cell.
+  claim if @hole is some(cell) {
+    0 <= cell < @areas.size and @film.cells[cell] < @recipe.breaking * @areas[cell]
+  }
+
+pub fn Bubble.new(grid: Grid, take recipe: Recipe) -> Bubble {
+  areas = grid.finest().areas.map(area => SquareMicrometers(whole(area * area_scale(recipe))))
+  liquid = Film(areas.map(area => Units(area * recipe.thickness)))
+  hole = find_hole(liquid.cells, areas, recipe.breaking)
+  Bubble { recipe, areas, film: liquid, hole }
+}
+
+pub fn Bubble.has_popped(self) -> Bool { @hole is not none }
+
+// Each cell's thickness, in nanometers.
+pub fn Bubble.thicknesses(self) -> List<F64> {
+  List.filled_by(@areas.size, cell => F64(@film.cells[cell]) / F64(@areas[cell]))
+}
+
+pub fn Bubble.step(edit self, grid: Grid) {
+  // Nothing happens after the pop, so the step that pops is the first with a cell too thin.
+  proved require not @has_popped()
+  claim @steps == old @steps + 1
+  claim @film.at_start == old @film.at_start and @recipe.breaking == old @recipe.breaking
+
+  mesh = grid.finest()
+  sliding = sliding_speed / @recipe.syrupiness / (@recipe.diameter / 2)
+  flow = transport.downhill(mesh).map(area => area * sliding)
+  rest_of_tick = (@age + tick).round_down(tick) - @age
+  span = rest_of_tick / transport.steps_needed(mesh, flow, rest_of_tick.float_seconds())
+
+  crossing = transport.carried(mesh, flow, @thicknesses(), span.float_seconds())
+  move_liquid(edit @film, grid, crossing, area_scale(@recipe))
+  evaporate(edit @film, @areas, dried_by(@recipe, @age), dried_by(@recipe, @age + span))
+  drip(edit @film, @areas, grid)
+
+  @age += span
+  @steps += 1
+  @hole = find_hole(@film.cells, @areas, @recipe.breaking)
+}
+
+fn move_liquid(edit liquid: Film, grid: Grid, crossing: [F64], scale: F64) {
+  for at, border in grid.finest().borders {
+    (from, to) = if crossing[at] > 0 { (border.from, border.to) } else { (border.to, border.from) }
+    liquid.move(from, to, whole(crossing[at].abs() * scale))
+  }
+}
+
+// Rounds the totals since the start, and not each step's share, so that rounding doesn't add up.
+fn evaporate(edit liquid: Film, areas: [SquareMicrometers], dried_before: F64, dried_after: F64) {
+  for cell, area in areas {
+    liquid.evaporate(cell, whole(F64(area) * dried_after) - whole(F64(area) * dried_before))
+  }
+}
+
+fn drip(edit liquid: Film, areas: [SquareMicrometers], grid: Grid) {
+  for cell, center in grid.finest().centers {
+    if center.y < 0 { liquid.drip(cell, dripping_thickness * areas[cell]) }
+  }
+}
+
+// The thinnest of the cells that are below the breaking thickness, or the first of them in a tie.
+fn find_hole(cells: [Units], areas: [SquareMicrometers], breaking: Nanometers) -> Int? {
+  var hole: Int? = none, thinnest = 0.0
+  for cell, units in cells {
+    if units >= breaking * areas[cell] { continue }
+    thickness = F64(units) / F64(areas[cell])
+    if hole is none or thickness < thinnest {
+      hole = cell
+      thinnest = thickness
+    }
+  }
+
+  hole
+}
+
+// The nanometers that have evaporated from each cell by that age.
+fn dried_by(recipe: Recipe, age: Duration) -> F64 { recipe.evaporation * age.float_seconds() }
+
+// The square micrometers of film in an area of 1 on the unit sphere.
+fn area_scale(recipe: Recipe) -> F64 { (recipe.diameter / 2 * 10_000).powi(2) }
+
+fn whole(amount: F64) -> Int {
+  amount.round().to_int() else panic("a recipe's limits keep every amount in range")
+}

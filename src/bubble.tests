@@ -1,0 +1,68 @@
+import math { pi }
+import ./samples { ordinary }
+
+fn aged(recipe: Recipe, age: Duration) -> Bubble {
+  grid = Grid(2)
+  var bubble = Bubble(grid, recipe)
+  while bubble.age < age and not bubble.has_popped() { bubble.step(grid) }
+  bubble
+}
+
+fn lifetime(recipe: Recipe) -> Duration { aged(recipe, 10m).age }
+
+test "a new bubble holds its area times its thickness" {
+  bubble = Bubble(Grid(4), ordinary)
+  expect bubble.thicknesses().all(thickness => thickness == 800)
+  expect (F64(bubble.film.at_start) / (pi * 1e10 * 800)).is_near(1, 0.002)
+}
+
+test "a still bubble drips from below, and pops at the top" {
+  bubble = aged(ordinary, 10m)
+  expect bubble.hole == 0
+  expect bubble.thicknesses()[1] == 3000
+  expect bubble.film.dripped > 0
+}
+
+// A film that slides at w sin(angle from the top) thins there by a factor of exp(-2 w t).
+test "the top thins as the exact solution says" {
+  bubble = aged(Recipe { ..ordinary, evaporation: 0 }, 5s)
+  expect bubble.thicknesses()[0].is_near(800 * (-2 * 0.05 * 5).exp(), 5)
+  expect bubble.film.cells.sum() == bubble.film.at_start
+}
+
+test "evaporation takes just its rate from the whole surface" {
+  bubble = aged(ordinary, 2s)
+  expect bubble.film.evaporated == 12 * bubble.areas.sum()
+}
+
+test "each setting changes the bubble's life as it should" {
+  usual = lifetime(ordinary)
+  expect lifetime(Recipe { ..ordinary, diameter: 15 }) > usual
+  expect lifetime(Recipe { ..ordinary, thickness: 1200 }) > usual
+  expect lifetime(Recipe { ..ordinary, syrupiness: 2 }) > usual
+  expect lifetime(Recipe { ..ordinary, evaporation: 20 }) < usual
+  expect lifetime(Recipe { ..ordinary, breaking: 50 }) < usual
+}
+
+test "a film at the breaking thickness holds, and one below it doesn't" {
+  expect aged(Recipe { ..ordinary, thickness: 14 }, 1s).steps == 0
+  expect aged(Recipe { ..ordinary, thickness: 15 }, 1s).steps == 1
+}
+
+test "the hole is in the thinnest cell, and not in the one with the least liquid" {
+  expect find_hole([10, 9, 20, 20], [1, 1, 4, 4], 10) == 2
+  expect find_hole([10, 40], [1, 4], 10) is none
+}
+
+test "any recipe keeps its liquid counted, and pops once a cell is too thin" (recipe: Recipe) {
+  grid = Grid(1)
+  var bubble = Bubble(grid, recipe)
+  poured = bubble.film.cells.sum()
+  for _ in 0..60 {
+    is_too_thin = bubble.thicknesses().any(thickness => thickness < F64(recipe.breaking))
+    expect bubble.has_popped() == is_too_thin
+    if bubble.has_popped() { break }
+    bubble.step(grid)
+    expect bubble.film.cells.sum() + bubble.film.evaporated + bubble.film.dripped == poured
+  }
+}
