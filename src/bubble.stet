@@ -2,6 +2,7 @@
 import ./film { Film, Units }
 import ./grid { Grid }
 import ./recipe { Nanometers, Recipe }
+import ./sphere { Vector }
 import ./transport
 
 // No step is longer than a tick, or runs past the end of one.
@@ -14,6 +15,8 @@ const sliding_speed = 0.25
 pub const dripping_thickness = 3000
 
 type SquareMicrometers = Int where it > 0
+
+pub data Spot { cell: Int, nanometers: F64 }
 
 pub type Bubble {
   pub readonly recipe: Recipe,
@@ -42,9 +45,17 @@ pub fn Bubble.new(grid: Grid, take recipe: Recipe) -> Bubble {
 
 pub fn Bubble.has_popped(self) -> Bool { @hole is not none }
 
+pub fn Bubble.hole_center(self, grid: Grid) -> Vector? { grid.finest().centers[try @hole] }
+
 // Each cell's thickness, in nanometers.
 pub fn Bubble.thicknesses(self) -> List<F64> {
   List.filled_by(@areas.size, cell => F64(@film.cells[cell]) / F64(@areas[cell]))
+}
+
+pub fn Bubble.thinnest(self) -> Spot {
+  thicknesses = @thicknesses()
+  cell = thicknesses.find_min_by(thickness => thickness) else panic("a grid has cells")
+  Spot { cell, nanometers: thicknesses[cell] }
 }
 
 pub fn Bubble.step(edit self, grid: Grid) {

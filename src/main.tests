@@ -9,14 +9,76 @@ fn saved(name: Str) -> Text { read_file("show/{name}") else panic("{name} wasn't
 
 test "the chart shows the breaking thickness" with scenarios {
   with_tool(() => {
-    expect run_command("show --breaking 40").exit_code == 0
+    expect run_command("show --detail 1 --interval 1h --breaking 40").exit_code == 0
     expect saved("chart.svg").contains("breaks below 40 nm")
+  })
+}
+
+// The film hardly drains, and loses 2 nm in each step. Step 45 takes it from 11 nm to 9.
+const drying = "show --detail 1 --thickness 99 --syrupiness 1000 --evaporation 100"
+
+test "the pop is the last frame, even between two intervals" with scenarios {
+  with_tool(() => {
+    ran = run_command("{drying} --interval 500ms")
+    expect ran.exit_code == 0
+    expect ran.stdout.starts_with("Popped after 0.90 s (step 45), at the very top.\nSaved 3 frames")
+    expect saved("frame-0000.svg").contains("thinnest spot: 99 nm")
+    expect saved("frame-0001.svg").contains(">0.50 s<")
+    expect saved("frame-0001.svg").count("<circle") == 3
+    expect saved("frame-0002.svg").contains("Pop! At 0.90 s the film fails at the very top")
+    expect saved("frame-0002.svg").contains("<circle cx='975' cy='240' r='13'")
+    expect read_file("show/frame-0003.svg") is none
+  })
+}
+
+test "a pop that falls on an interval and on the time limit is drawn once" with scenarios {
+  with_tool(() => {
+    ran = run_command("{drying} --interval 900ms --time-limit 900ms")
+    expect ran.stdout.starts_with("Popped") and ran.stdout.contains("Saved 2 frames")
+  })
+}
+
+test "a film that starts too thin has only one frame" with scenarios {
+  with_tool(() => {
+    ran = run_command("show --detail 1 --thickness 9")
+    expect ran.stdout.starts_with("Popped after 0.00 s (step 0)")
+    expect ran.stdout.contains("Saved 1 frame ")
+  })
+}
+
+test "a bubble that outlasts the time limit isn't said to pop" with scenarios {
+  with_tool(() => {
+    ran = run_command("{drying} --time-limit 880ms")
+    expect ran.exit_code == 0 and ran.stdout.starts_with("Still whole after 0.88 s (step 44).")
+    expect not saved("frame-0001.svg").contains("Pop!")
+  })
+}
+
+test "a setting that's out of range is refused by name" with scenarios {
+  with_tool(() => {
+    for (option, value) in [
+      ("--size", "0"),
+      ("--size", "nan"),
+      ("--size", "501"),
+      ("--thickness", "10001"),
+      ("--syrupiness", "0"),
+      ("--evaporation", "-1"),
+      ("--breaking", "0"),
+      ("--interval", "0s"),
+      ("--time-limit", "0s"),
+      ("--detail", "8"),
+    ] {
+      ran = run_command("show {option} {value}")
+      expect ran.exit_code == 2 and ran.stderr.contains(option)
+    }
+
+    expect read_file("show/frame-0000.svg") is none
   })
 }
 
 test "a folder that can't be made is reported" with scenarios {
   with_tool(() => {
-    ran = run_command("notes.txt")
+    ran = run_command("notes.txt --detail 1")
     expect ran.exit_code == 1 and ran.stdout == ""
     expect ran.stderr.starts_with("bubble: \"notes.txt\": ")
   })

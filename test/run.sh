@@ -19,7 +19,8 @@ expect_text() {
 }
 
 expect_exit 0 "$PROGRAM" show
-expect_text show/chart.svg 'breaks below 15 nm'
+expect_text out 'Popped after'
+expect_text show/chart.svg 'breaks below 10 nm'
 
 expect_exit 0 "$PROGRAM" --help
 expect_text out usage

@@ -1,0 +1,62 @@
+// Follows one bubble to its end, and saves its pictures.
+import io
+import ./bubble { Bubble }
+import ./chart
+import ./frame { Cameras }
+import ./grid { Grid }
+import ./recipe { Recipe }
+import ./words
+
+pub type Interval = Duration where it > 0s, "must be more than 0s"
+
+pub data Schedule { between_frames: Interval, time_limit: Interval }
+
+// Returns a summary for the performer.
+pub fn perform(folder: Path, grid: Grid, recipe: Recipe, schedule: Schedule) -> Text {
+  io.make_folders(folder)
+  cameras = Cameras(grid)
+  var bubble = Bubble(grid, recipe), frames = 0, next_frame = 0s
+  loop {
+    is_over = bubble.has_popped() or bubble.age >= schedule.time_limit
+    if is_over or bubble.age >= next_frame {
+      save_frame(folder, frames, cameras, grid, bubble)
+      frames += 1
+      next_frame = bubble.age.round_down(schedule.between_frames) + schedule.between_frames
+    }
+
+    if is_over { break }
+    bubble.step(grid)
+  }
+
+  save_chart(folder, chart.draw(recipe.breaking))
+  summary(grid, bubble, frames)
+}
+
+fn frame_name(number: Int) -> Text { "frame-{number.zero_pad(4)}.svg" }
+
+fn save_frame(folder: Path, number: Int, cameras: Cameras, grid: Grid, bubble: Bubble) {
+  io.save("{folder}/{frame_name(number)}", cameras.draw(grid, bubble), durable: false)
+}
+
+fn save_chart(folder: Path, source: Str) { io.save("{folder}/chart.svg", source, durable: false) }
+
+fn summary(grid: Grid, bubble: Bubble, frames: Int) -> Text {
+  when = "{words.seconds(bubble.age)} (step {bubble.steps})"
+  ending = if bubble.hole_center(grid) is some(point) {
+    "Popped after {when}, {words.place(point)}."
+  } else {
+    "Still whole after {when}. Raise --time-limit to follow it further."
+  }
+
+  """
+    {ending}
+    Saved {frames.with_noun("frame", "frames")} and chart.svg. The last is {frame_name(frames - 1)}.
+    Liquid, in attoliters:
+      at the start {column(bubble.film.at_start)}
+      evaporated   {column(bubble.film.evaporated)}
+      dripped      {column(bubble.film.dripped)}
+      in the film  {column(bubble.film.cells.sum())}
+    """
+}
+
+fn column(units: Int) -> Text { units.with_commas().pad_start(23) }

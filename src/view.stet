@@ -1,0 +1,56 @@
+// The bubble as it's seen from one direction, from far away.
+import parallel
+import ./grid { Blend, Grid }
+import ./optics { Patch }
+import ./picture { Picture }
+import ./sphere { Place, Vector }
+import ./svg { Page }
+
+// The film that one pixel looks at.
+data Sight { blend: Blend, facing: F64 }
+
+pub type View { eye: Place, pub readonly radius: Int, sights: List<Sight?> }
+
+// `eye` is the place on the bubble that appears in the middle.
+pub fn View.new(grid: Grid, eye: Place, radius: Int) -> View {
+  (right, up, forward) = (eye.east(), eye.north(), eye.point())
+  side = 2 * radius
+  sights: List<Sight?> = parallel.filled_by(side * side, pixel => {
+    x = (F64(pixel % side) + 0.5) / F64(radius) - 1
+    y = 1 - (F64(pixel / side) + 0.5) / F64(radius)
+    depth_squared = 1 - x * x - y * y
+    if depth_squared < 0 { return none }
+    facing = depth_squared.sqrt()
+    Sight { blend: grid.locate(right * x + up * y + forward * facing), facing }
+  })
+
+  View { eye, radius, sights }
+}
+
+// Draws the bubble around (x, y), and rings the hole if it's on this side.
+pub fn View.draw(self, edit page: Page, x: Int, y: Int, thicknesses: [F64], hole: Vector?) {
+  page.picture(x - @radius, y - @radius, @paint(thicknesses))
+  page.ring(x, y, @radius, :outline)
+  if hole is some(point) and @offset_of(point) is some((across, down)) {
+    size = 8 + @radius / 25
+    page.ring(x + across, y + down, size, :backdrop, width: 6)
+    page.ring(x + across, y + down, size, :alarm, width: 3)
+  }
+}
+
+fn View.paint(self, thicknesses: [F64]) -> Picture {
+  patches = @sights.map(pixel => {
+    pixel.map(sight => Patch { nanometers: sight.blend.mix(thicknesses), facing: sight.facing })
+  })
+
+  picture.paint(2 * @radius, 2 * @radius, patches)
+}
+
+// How far right of and below the middle a point appears, or none if it's around the back. A point
+// on the rim shows from both sides, however it's rounded.
+fn View.offset_of(self, point: Vector) -> (Int, Int)? {
+  if point.dot(@eye.point()) < -1e-9 { return none }
+  (@in_pixels(point.dot(@eye.east())), -@in_pixels(point.dot(@eye.north())))
+}
+
+fn View.in_pixels(self, radii: F64) -> Int { (radii * F64(@radius)).round().to_int_clamped() }
