@@ -1,8 +1,9 @@
-// A bubble's life, one step at a time: its film drains, dries and drips until it pops.
+// A bubble's life, one step at a time: its film drains, swirls, dries and drips until it pops.
 import ./film { Film, Units }
 import ./grid { Grid }
 import ./recipe { Nanometers, Recipe }
 import ./sphere { Vector }
+import ./swirl { Swirl }
 import ./transport
 
 // No step is longer than a tick, or runs past the end of one.
@@ -25,6 +26,7 @@ pub type Bubble {
   pub readonly steps: Int = 0,
   pub readonly age: Duration = 0s,
   pub readonly hole: Int?,  // The cell where the film failed.
+  swirl: Swirl,
 }
   claim @film.cells.size == @areas.size
   // A bubble that hasn't popped has no cell below the breaking thickness.
@@ -40,7 +42,7 @@ pub fn Bubble.new(grid: Grid, take recipe: Recipe) -> Bubble {
   areas = grid.finest().areas.map(area => SquareMicrometers(whole(area * area_scale(recipe))))
   liquid = Film(areas.map(area => Units(area * recipe.thickness)))
   hole = find_hole(liquid.cells, areas, recipe.breaking)
-  Bubble { recipe, areas, film: liquid, hole }
+  Bubble { recipe, areas, film: liquid, hole, swirl: Swirl(grid) }
 }
 
 pub fn Bubble.has_popped(self) -> Bool { @hole is not none }
@@ -66,7 +68,8 @@ pub fn Bubble.step(edit self, grid: Grid) {
 
   mesh = grid.finest()
   sliding = sliding_speed / @recipe.syrupiness / (@recipe.diameter / 2)
-  flow = transport.downhill(mesh).map(area => area * sliding)
+  var flow = @swirl.flow(grid)
+  for at, area in transport.downhill(mesh) { flow[at] += area * sliding }
   rest_of_tick = (@age + tick).round_down(tick) - @age
   span = rest_of_tick / transport.steps_needed(mesh, flow, rest_of_tick.float_seconds())
 
@@ -74,6 +77,11 @@ pub fn Bubble.step(edit self, grid: Grid) {
   move_liquid(edit @film, grid, crossing, area_scale(@recipe))
   evaporate(edit @film, @areas, dried_by(@recipe, @age), dried_by(@recipe, @age + span))
   drip(edit @film, @areas, grid)
+
+  @swirl.advance(grid, @recipe, flow, @thicknesses(), span.float_seconds())
+  for puff in @recipe.puffs {
+    if @age <= puff.time < @age + span { @swirl.blow(grid, puff) }
+  }
 
   @age += span
   @steps += 1

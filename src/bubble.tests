@@ -1,5 +1,11 @@
 import math { pi }
+import ./puff { Puff }
 import ./samples { ordinary }
+import ./sphere { Place }
+
+fn gust(time: Duration) -> Puff {
+  Puff { time, place: Place { latitude: 40, longitude: 0 }, heading: 0, strength: 10 }
+}
 
 fn aged(recipe: Recipe, age: Duration) -> Bubble {
   grid = Grid(2)
@@ -42,6 +48,23 @@ test "each setting changes the bubble's life as it should" {
   expect lifetime(Recipe { ..ordinary, syrupiness: 2 }) > usual
   expect lifetime(Recipe { ..ordinary, evaporation: 20 }) < usual
   expect lifetime(Recipe { ..ordinary, breaking: 50 }) < usual
+}
+
+test "a puff changes nothing before its time, and then moves the thinnest spot" {
+  puffed = Recipe { ..ordinary, puffs: [gust(3s)] }
+  expect aged(puffed, 3s).film.cells == aged(ordinary, 3s).film.cells
+  expect aged(ordinary, 6s).thinnest().cell == 0
+  expect aged(puffed, 6s).thinnest().cell != 0
+}
+
+// Draining alone would leave the top 800 exp(-0.1) = 724 nm thick.
+test "even violent stirring invents no thin spots" {
+  grid = Grid(4)
+  puffs = List.filled(5, gust(0s))
+  var bubble = Bubble(grid, Recipe { ..ordinary, evaporation: 0, puffs })
+  while bubble.age < 1s and not bubble.has_popped() { bubble.step(grid) }
+  expect bubble.steps > 200
+  expect bubble.thinnest().nanometers > 720
 }
 
 test "a film at the breaking thickness holds, and one below it doesn't" {

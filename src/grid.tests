@@ -23,9 +23,9 @@ test "the cells around a border lie where its diagram shows them" {
   }
 }
 
-test "any point is a blend of the cells around it" (latitude: i8, longitude: i16) {
+test "any point is a blend of the cells around it" (place: Place) {
   grid = Grid(2)
-  point = Place { latitude: F64(latitude), longitude: F64(longitude) }.point()
+  point = place.point()
   blend = grid.locate(point)
   expect blend.shares.all(share => share > -1e-9)
   expect blend.mix(grid.finest().centers.map(center => center.x)).is_near(point.x, 0.02)

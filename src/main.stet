@@ -1,8 +1,16 @@
 import cli
 import io
 import ./grid { Detail, Grid }
+import ./puff { Puff }
 import ./recipe { Centimeters, Evaporation, Nanometers, Recipe, Syrupiness }
 import ./show { Interval, Schedule }
+import ./sphere { Place }
+
+const usual_puffs: List<Puff> = [
+  Puff { time: 3s, place: Place { latitude: -25, longitude: -25 }, heading: 25, strength: 4 },
+  Puff { time: 8s, place: Place { latitude: 35, longitude: 55 }, heading: 250, strength: 4 },
+  Puff { time: 14s, place: Place { latitude: 5, longitude: -45 }, heading: 60, strength: 4 },
+]
 
 // Draws the colors of a draining soap bubble, up to the moment it pops.
 data Options {
@@ -12,6 +20,8 @@ data Options {
   syrupiness: Syrupiness = 1,    // 1 is ordinary mix, and 2 drains half as fast
   evaporation: Evaporation = 8,  // the thickness that dries up each second
   breaking: Nanometers = 10,     // the film fails below this thickness
+  puffs: List<Puff>,             // blow on it: SECONDS,LATITUDE,LONGITUDE,HEADING,STRENGTH
+  still: Bool,                   // leave out the three puffs that it gets if there's no --puff
   interval: Interval = 1s,       // the time between frames
   time_limit: Interval = 2m,     // stop here if it hasn't popped
   detail: Detail = 6,            // how fine the grid is
@@ -22,7 +32,8 @@ Options is cli.Cli {
   size as "--size CM",
   thickness as "--thickness NM",
   evaporation as "--evaporation NM",
-  breaking as "--breaking NM"
+  breaking as "--breaking NM",
+  puffs as "--puff PUFF"
 }
 
 fn Options.recipe(self) -> Recipe {
@@ -32,6 +43,7 @@ fn Options.recipe(self) -> Recipe {
     syrupiness: @syrupiness,
     evaporation: @evaporation,
     breaking: @breaking,
+    puffs: if @puffs.is_empty() and not @still { usual_puffs } else { @puffs },
   }
 }
 

@@ -54,6 +54,16 @@ test "a bubble that outlasts the time limit isn't said to pop" with scenarios {
   })
 }
 
+test "the performer's puffs replace the usual ones" with scenarios {
+  with_tool(() => {
+    quick = "show --detail 2 --interval 1h"
+    still = run_command("{quick} --still").stdout
+    expect run_command("{quick} --puff 1,0,0,0,0").stdout.lines()[0] == still.lines()[0]
+    expect run_command("{quick} --puff 1,0,0,0,9").stdout.lines()[0] != still.lines()[0]
+    expect run_command(quick).stdout.lines()[0] != still.lines()[0]
+  })
+}
+
 test "a setting that's out of range is refused by name" with scenarios {
   with_tool(() => {
     for (option, value) in [
@@ -67,6 +77,7 @@ test "a setting that's out of range is refused by name" with scenarios {
       ("--interval", "0s"),
       ("--time-limit", "0s"),
       ("--detail", "8"),
+      ("--puff", "1,2,3"),
     ] {
       ran = run_command("show {option} {value}")
       expect ran.exit_code == 2 and ran.stderr.contains(option)

@@ -1,5 +1,6 @@
 // What the performer chooses. The largest bubble with the thickest film still has few enough units
 // of liquid to count in an Int.
+import ./puff { Puff }
 
 pub type Centimeters = F64 where 1 <= it <= 500, "must be from 1 to 500 centimeters"
 pub type Nanometers = Int where 1 <= it <= 10_000, "must be from 1 to 10,000 nanometers"
@@ -12,4 +13,5 @@ pub data Recipe {
   syrupiness: Syrupiness,
   evaporation: Evaporation,
   breaking: Nanometers,
+  puffs: List<Puff> = [],
 }

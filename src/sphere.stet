@@ -3,9 +3,12 @@ import vectors { vec3 }
 
 pub type Vector = vectors.Vec3<F64>
 
+pub type Latitude = F64 where -90 <= it <= 90
+pub type Degrees = F64 where -360 <= it <= 360
+
 // A place in degrees. Latitude 90 is the top. Longitude 0 faces the audience, and 90 is on their
 // right.
-pub data Place { latitude: F64, longitude: F64 }
+pub data Place { latitude: Latitude, longitude: Degrees }
 
 pub fn unit(direction: Vector) -> Vector {
   direction.normalize() else panic("a direction has a length")
