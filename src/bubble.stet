@@ -10,7 +10,7 @@ import ./transport
 pub const tick = 20ms
 
 // How fast an upright film of ordinary mix slides down, in centimeters a second.
-const sliding_speed = 0.25
+const sliding_speed = 0.1
 
 // The underside can hold a film of this many nanometers. Any more drips off.
 pub const dripping_thickness = 3000
@@ -27,6 +27,7 @@ pub type Bubble {
   pub readonly age: Duration = 0s,
   pub readonly hole: Int?,  // The cell where the film failed.
   swirl: Swirl,
+  draining: List<F64>,  // The part of the flow that never changes.
 }
   claim @film.cells.size == @areas.size
   // A bubble that hasn't popped has no cell below the breaking thickness.
@@ -42,7 +43,9 @@ pub fn Bubble.new(grid: Grid, take recipe: Recipe) -> Bubble {
   areas = grid.finest().areas.map(area => SquareMicrometers(whole(area * area_scale(recipe))))
   liquid = Film(areas.map(area => Units(area * recipe.thickness)))
   hole = find_hole(liquid.cells, areas, recipe.breaking)
-  Bubble { recipe, areas, film: liquid, hole, swirl: Swirl(grid) }
+  sliding = sliding_speed / recipe.syrupiness / (recipe.diameter / 2)
+  draining = transport.downhill(grid.finest()).map(area => area * sliding)
+  Bubble { recipe, areas, film: liquid, hole, swirl: Swirl(grid), draining }
 }
 
 pub fn Bubble.has_popped(self) -> Bool { @hole is not none }
@@ -67,9 +70,8 @@ pub fn Bubble.step(edit self, grid: Grid) {
   claim @film.at_start == old @film.at_start and @recipe.breaking == old @recipe.breaking
 
   mesh = grid.finest()
-  sliding = sliding_speed / @recipe.syrupiness / (@recipe.diameter / 2)
   var flow = @swirl.flow(grid)
-  for at, area in transport.downhill(mesh) { flow[at] += area * sliding }
+  for at, area in @draining { flow[at] += area }
   rest_of_tick = (@age + tick).round_down(tick) - @age
   span = rest_of_tick / transport.steps_needed(mesh, flow, rest_of_tick.float_seconds())
 

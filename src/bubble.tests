@@ -7,8 +7,8 @@ fn gust(time: Duration) -> Puff {
   Puff { time, place: Place { latitude: 40, longitude: 0 }, heading: 0, strength: 10 }
 }
 
-fn aged(recipe: Recipe, age: Duration) -> Bubble {
-  grid = Grid(2)
+fn aged(recipe: Recipe, age: Duration, detail: Int = 2) -> Bubble {
+  grid = Grid(detail)
   var bubble = Bubble(grid, recipe)
   while bubble.age < age and not bubble.has_popped() { bubble.step(grid) }
   bubble
@@ -29,9 +29,9 @@ test "a still bubble drips from below, and pops at the top" {
   expect bubble.film.dripped > 0
 }
 
-// A film that slides at w sin(angle from the top) thins there by a factor of exp(-2 w t).
+// Near the top, the film slides at w times its angle from there, so it thins by exp(-2 w t).
 test "the top thins as the exact solution says" {
-  bubble = aged(Recipe { ..ordinary, evaporation: 0 }, 5s)
+  bubble = aged(Recipe { ..ordinary, evaporation: 0 }, 5s, detail: 4)
   expect bubble.thicknesses()[0].is_near(800 * (-2 * 0.05 * 5).exp(), 5)
   expect bubble.film.cells.sum() == bubble.film.at_start
 }

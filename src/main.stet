@@ -7,9 +7,9 @@ import ./show { Interval, Schedule }
 import ./sphere { Place }
 
 const usual_puffs: List<Puff> = [
-  Puff { time: 3s, place: Place { latitude: -25, longitude: -25 }, heading: 25, strength: 4 },
-  Puff { time: 8s, place: Place { latitude: 35, longitude: 55 }, heading: 250, strength: 4 },
-  Puff { time: 14s, place: Place { latitude: 5, longitude: -45 }, heading: 60, strength: 4 },
+  Puff { time: 3s, place: Place { latitude: 0, longitude: -35 }, heading: 20, strength: 5 },
+  Puff { time: 8s, place: Place { latitude: 45, longitude: 60 }, heading: 230, strength: 5 },
+  Puff { time: 14s, place: Place { latitude: -5, longitude: -30 }, heading: 40, strength: 5 },
 ]
 
 // Draws the colors of a draining soap bubble, up to the moment it pops.

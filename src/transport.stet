@@ -6,6 +6,10 @@ import ./grid { Mesh }
 // With more than this share of a cell leaving at once, `carried` could invent thin spots.
 const safe_share = 0.5
 
+// The film slides at nearly full speed wherever the sine of its slope is more than this. So the top
+// thins well ahead of the sides, and a small black cap forms above many bands, as on a real bubble.
+const gentle_slope = 0.4
+
 // The amount that crosses each border, as a value times an area.
 pub fn carried(mesh: Mesh, flow: [F64], values: [F64], seconds: F64) -> List<F64> {
   parallel.filled_by(flow.size, at => {
@@ -44,6 +48,9 @@ fn at_border(upstream: F64, here: F64, downstream: F64) -> F64 {
 // The flow of a film that slides down at one radian a second where it's upright.
 pub fn downhill(mesh: Mesh) -> List<F64> {
   mesh.borders.map(border => {
-    border.openness * (mesh.centers[border.from].y - mesh.centers[border.to].y)
+    (from, to) = (mesh.centers[border.from].y, mesh.centers[border.to].y)
+    height = (from + to) / 2
+    easing = (1 - (1 - gentle_slope * gentle_slope) * height * height).sqrt()
+    border.openness * (from - to) / easing
   })
 }
