@@ -1,13 +1,22 @@
-// The color-to-thickness chart.
+// The color-to-thickness chart, and below it, how long this bubble had left at each color.
+import ./bubble { Bubble, Spot }
+import ./countdown { Countdown, Warning }
+import ./grid { Grid }
 import ./recipe { Nanometers }
 import ./scale
-import ./svg { Page }
+import ./sphere
+import ./svg { Ink, Page }
+import ./view { View }
+import ./words
 
 const band_top = 150
 const band_height = 200
+const row_middle = 600
+const small_radius = 75
+const spacing = 170
 
-pub fn draw(breaking: Nanometers) -> Text {
-  var page = Page(1200, 420)
+pub fn draw(grid: Grid, bubble: Bubble, countdown: Countdown) -> Text {
+  var page = Page(1200, 790)
   page.label(scale.left, 58, "How thick is the film?", size: 32, ink: :bright)
   page.label(
     scale.left,
@@ -17,7 +26,8 @@ pub fn draw(breaking: Nanometers) -> Text {
     size: 17,
   )
 
-  draw_band(edit page, breaking)
+  draw_band(edit page, bubble.recipe.breaking)
+  draw_countdown(edit page, grid, bubble, countdown)
   page.source()
 }
 
@@ -28,4 +38,49 @@ fn draw_band(edit page: Page, breaking: Nanometers) {
   page.label(scale.left - 10, band_top + 12, "middle", anchor: :end)
   page.label(scale.left - 10, band_top + band_height / 2 + 5, "halfway", anchor: :end)
   page.label(scale.left - 10, band_top + band_height - 2, "rim", anchor: :end)
+  page.label(scale.left, band_top - 14, "Black", size: 13, ink: :bright)
+  for warning in Warning.all {
+    x = scale.x_of(warning.thickest)
+    lift = if Int(warning) % 2 == 0 { 10 } else { 28 }  // Staggered, since they're close together.
+    page.line((x, band_top - lift), (x, band_top), :quiet)
+    page.label(x, band_top - lift - 4, warning.title, size: 13, ink: :bright, anchor: :middle)
+  }
+}
+
+fn draw_countdown(edit page: Page, grid: Grid, bubble: Bubble, countdown: Countdown) {
+  title = if bubble.has_popped() { "How long until it pops?" } else { "It hasn't popped yet" }
+  page.label(scale.left, 462, title, size: 32, ink: :bright)
+  advice = "Watch the thinnest spot, usually near the top. Each picture looks straight at it."
+  page.label(scale.left, 492, advice, size: 17)
+
+  var x = scale.left + small_radius
+  for seen in countdown.sightings {
+    view_of(grid, seen.spot).draw(edit page, x, row_middle, seen.thicknesses, none)
+    when = if bubble.has_popped() {
+      "{words.seconds(bubble.age - seen.age)} left"
+    } else {
+      "at {words.seconds(seen.age)}"
+    }
+
+    caption(edit page, x, seen.warning.title, seen.spot, when, :bright)
+    x += spacing
+  }
+
+  spot = bubble.thinnest()
+  view_of(grid, spot).draw(edit page, x, row_middle, bubble.thicknesses(), bubble.hole_center(grid))
+  (ending, ink) = if bubble.has_popped() { ("Pop!", Ink.alarm) } else { ("Whole", Ink.bright) }
+  caption(edit page, x, ending, spot, "at {words.seconds(bubble.age)}", ink)
+}
+
+// The roll keeps the picture from spinning around as the spot wanders across the top.
+fn view_of(grid: Grid, spot: Spot) -> View {
+  eye = sphere.place_of(grid.finest().centers[spot.cell])
+  View(grid, eye, small_radius, roll: eye.longitude)
+}
+
+fn caption(edit page: Page, x: Int, title: Str, spot: Spot, when: Str, ink: Ink) {
+  top = row_middle + small_radius
+  page.label(x, top + 30, title, size: 20, ink: ink, anchor: :middle)
+  page.label(x, top + 54, when, size: 17, ink: ink, anchor: :middle)
+  page.label(x, top + 76, words.thickness(spot.nanometers), anchor: :middle)
 }

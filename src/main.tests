@@ -31,6 +31,18 @@ test "the pop is the last frame, even between two intervals" with scenarios {
   })
 }
 
+test "the chart counts down from each color to the pop" with scenarios {
+  with_tool(() => {
+    expect run_command(drying).exit_code == 0
+    expect saved("chart.svg").count(" s left<") == 1
+
+    // Silver comes at step 5, when 10 nm have dried and a trace has drained.
+    for words in [">88 nm<", ">0.80 s left<", ">Pop!<", ">at 0.90 s<"] {
+      expect saved("chart.svg").contains(words)
+    }
+  })
+}
+
 test "a pop that falls on an interval and on the time limit is drawn once" with scenarios {
   with_tool(() => {
     ran = run_command("{drying} --interval 900ms --time-limit 900ms")
@@ -51,6 +63,7 @@ test "a bubble that outlasts the time limit isn't said to pop" with scenarios {
     ran = run_command("{drying} --time-limit 880ms")
     expect ran.exit_code == 0 and ran.stdout.starts_with("Still whole after 0.88 s (step 44).")
     expect not saved("frame-0001.svg").contains("Pop!")
+    expect not saved("chart.svg").contains("Pop!") and not saved("chart.svg").contains(" s left")
   })
 }
 

@@ -2,6 +2,7 @@
 import io
 import ./bubble { Bubble }
 import ./chart
+import ./countdown { Countdown }
 import ./frame { Cameras }
 import ./grid { Grid }
 import ./recipe { Recipe }
@@ -15,8 +16,9 @@ pub data Schedule { between_frames: Interval, time_limit: Interval }
 pub fn perform(folder: Path, grid: Grid, recipe: Recipe, schedule: Schedule) -> Text {
   io.make_folders(folder)
   cameras = Cameras(grid)
-  var bubble = Bubble(grid, recipe), frames = 0, next_frame = 0s
+  var bubble = Bubble(grid, recipe), countdown = Countdown(), frames = 0, next_frame = 0s
   loop {
+    countdown.watch(bubble)
     is_over = bubble.has_popped() or bubble.age >= schedule.time_limit
     if is_over or bubble.age >= next_frame {
       save_frame(folder, frames, cameras, grid, bubble)
@@ -28,7 +30,7 @@ pub fn perform(folder: Path, grid: Grid, recipe: Recipe, schedule: Schedule) -> 
     bubble.step(grid)
   }
 
-  save_chart(folder, chart.draw(recipe.breaking))
+  save_chart(folder, chart.draw(grid, bubble, countdown))
   summary(grid, bubble, frames)
 }
 

@@ -9,11 +9,14 @@ import ./svg { Page }
 // The film that one pixel looks at.
 data Sight { blend: Blend, facing: F64 }
 
-pub type View { eye: Place, pub readonly radius: Int, sights: List<Sight?> }
+pub type View { right: Vector, up: Vector, forward: Vector, radius: Int, sights: List<Sight?> }
 
-// `eye` is the place on the bubble that appears in the middle.
-pub fn View.new(grid: Grid, eye: Place, radius: Int) -> View {
-  (right, up, forward) = (eye.east(), eye.north(), eye.point())
+// `eye` is the place on the bubble that appears in the middle. `roll` turns the picture
+// counterclockwise around it, in degrees.
+pub fn View.new(grid: Grid, eye: Place, radius: Int, roll: F64 = 0) -> View {
+  forward = eye.point()
+  right = eye.east() * roll.to_radians().cos() - eye.north() * roll.to_radians().sin()
+  up = forward.cross(right)
   side = 2 * radius
   sights: List<Sight?> = parallel.filled_by(side * side, pixel => {
     x = (F64(pixel % side) + 0.5) / F64(radius) - 1
@@ -24,7 +27,7 @@ pub fn View.new(grid: Grid, eye: Place, radius: Int) -> View {
     Sight { blend: grid.locate(right * x + up * y + forward * facing), facing }
   })
 
-  View { eye, radius, sights }
+  View { right, up, forward, radius, sights }
 }
 
 // Draws the bubble around (x, y), and rings the hole if it's on this side.
@@ -49,8 +52,8 @@ fn View.paint(self, thicknesses: [F64]) -> Picture {
 // How far right of and below the middle a point appears, or none if it's around the back. A point
 // on the rim shows from both sides, however it's rounded.
 fn View.offset_of(self, point: Vector) -> (Int, Int)? {
-  if point.dot(@eye.point()) < -1e-9 { return none }
-  (@in_pixels(point.dot(@eye.east())), -@in_pixels(point.dot(@eye.north())))
+  if point.dot(@forward) < -1e-9 { return none }
+  (@in_pixels(point.dot(@right)), -@in_pixels(point.dot(@up)))
 }
 
 fn View.in_pixels(self, radii: F64) -> Int { (radii * F64(@radius)).round().to_int_clamped() }

@@ -10,7 +10,7 @@ test "the top is drawn up, east is drawn right, and the back is hidden" {
 test "a cell is ringed just where it's painted" {
   grid = Grid(1)
   eye = Place { latitude: each(25.0, 90.0), longitude: each(0.0, 130.0) }
-  view = View(grid, eye, 40)
+  view = View(grid, eye, 40, roll: eye.longitude)
   for cell, center in grid.finest().centers {
     if center.dot(eye.point()) < 0.4 { continue }
     var thicknesses = List.filled(42, 100.0)
