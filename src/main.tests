@@ -1,5 +1,5 @@
 // These tests run the real main on a simulated machine.
-import server/scenarios { read_file, run_command }
+import server/scenarios { read_file, run_command, write_file }
 
 fn with_tool(scene: fn()) {
   scenarios.run(main, autostart: false, files: [("notes.txt", "mine")], scene)
@@ -47,6 +47,18 @@ test "a pop that falls on an interval and on the time limit is drawn once" with 
   with_tool(() => {
     ran = run_command("{drying} --interval 900ms --time-limit 900ms")
     expect ran.stdout.starts_with("Popped") and ran.stdout.contains("Saved 2 frames")
+  })
+}
+
+test "an earlier run's frames don't follow the pop, and other files are kept" with scenarios {
+  with_tool(() => {
+    expect run_command("{drying} --interval 500ms").stdout.contains("Saved 3 frames")
+    others = ["poster.svg", "frame-1.svg", "frame-best.svg", "frame-0002.png", "frame--001.svg"]
+    for name in others { write_file("show/{name}", "mine") }
+
+    expect run_command(drying).stdout.contains("Saved 2 frames")
+    expect read_file("show/frame-0002.svg") is none
+    for name in others { expect saved(name) == "mine" }
   })
 }
 

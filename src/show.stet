@@ -8,6 +8,8 @@ import ./grid { Grid }
 import ./recipe { Recipe }
 import ./words
 
+const chart_name = "chart.svg"
+
 pub type Interval = Duration where it > 0s, "must be more than 0s"
 
 pub data Schedule { between_frames: Interval, time_limit: Interval }
@@ -15,6 +17,7 @@ pub data Schedule { between_frames: Interval, time_limit: Interval }
 // Returns a summary for the performer.
 pub fn perform(folder: Path, grid: Grid, recipe: Recipe, schedule: Schedule) -> Text {
   io.make_folders(folder)
+  remove_earlier_pictures(folder)
   cameras = Cameras(grid)
   var bubble = Bubble(grid, recipe), countdown = Countdown(), frames = 0, next_frame = 0s
   loop {
@@ -34,16 +37,31 @@ pub fn perform(folder: Path, grid: Grid, recipe: Recipe, schedule: Schedule) -> 
   summary(grid, bubble, frames)
 }
 
+// Frames left by a longer-lived bubble would seem to follow this one's pop.
+fn remove_earlier_pictures(folder: Path) {
+  for name in io.list_names(folder) {
+    if name == chart_name or is_frame_name(name) { io.remove("{folder}/{name}", durable: false) }
+  }
+}
+
+fn is_frame_name(name: Str) -> Bool {
+  number = name.trim_prefix("frame-").trim_suffix(".svg").to_int() else return false
+  number >= 0 and name == frame_name(number)
+}
+
 fn frame_name(number: Int) -> Text { "frame-{number.zero_pad(4)}.svg" }
 
 fn save_frame(folder: Path, number: Int, cameras: Cameras, grid: Grid, bubble: Bubble) {
   io.save("{folder}/{frame_name(number)}", cameras.draw(grid, bubble), durable: false)
 }
 
-fn save_chart(folder: Path, source: Str) { io.save("{folder}/chart.svg", source, durable: false) }
+fn save_chart(folder: Path, source: Str) {
+  io.save("{folder}/{chart_name}", source, durable: false)
+}
 
 fn summary(grid: Grid, bubble: Bubble, frames: Int) -> Text {
   when = "{words.seconds(bubble.age)} (step {bubble.steps})"
+  count = frames.with_noun("frame", "frames")
   ending = if bubble.hole_center(grid) is some(point) {
     "Popped after {when}, {words.place(point)}."
   } else {
@@ -52,7 +70,7 @@ fn summary(grid: Grid, bubble: Bubble, frames: Int) -> Text {
 
   """
     {ending}
-    Saved {frames.with_noun("frame", "frames")} and chart.svg. The last is {frame_name(frames - 1)}.
+    Saved {count} and {chart_name}. The last is {frame_name(frames - 1)}.
     Liquid, in attoliters:
       at the start {column(bubble.film.at_start)}
       evaporated   {column(bubble.film.evaporated)}
