@@ -79,6 +79,7 @@ pub fn Bubble.step(edit self, grid: Grid) {
   move_liquid(edit @film, grid, crossing, area_scale(@recipe))
   evaporate(edit @film, @areas, dried_by(@recipe, @age), dried_by(@recipe, @age + span))
   drip(edit @film, @areas, grid)
+  @hole = find_hole(@film.cells, @areas, @recipe.breaking)
 
   @swirl.advance(grid, @recipe, flow, @thicknesses(), span.float_seconds())
   for puff in @recipe.puffs {
@@ -87,7 +88,6 @@ pub fn Bubble.step(edit self, grid: Grid) {
 
   @age += span
   @steps += 1
-  @hole = find_hole(@film.cells, @areas, @recipe.breaking)
 }
 
 fn move_liquid(edit liquid: Film, grid: Grid, crossing: [F64], scale: F64) {

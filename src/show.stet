@@ -16,6 +16,19 @@ pub data Schedule { between_frames: Interval, time_limit: Interval }
 
 // Returns a summary for the performer.
 pub fn perform(folder: Path, grid: Grid, recipe: Recipe, schedule: Schedule) -> Text {
+  // No frame follows one of a popped bubble.
+  claim before save_frame(_, _, _, _, _) {
+    every save_frame(bubble: shown) returned _ { not shown.has_popped() }
+  }
+
+  // The last frame is of the pop, unless the time ran out first.
+  claim if succeeds {
+    last save_frame(bubble: shown) returned _
+      and (shown.has_popped() or shown.age >= schedule.time_limit)
+  }
+
+  claim never uses io.save except [save_frame, save_chart]
+
   io.make_folders(folder)
   remove_earlier_pictures(folder)
   cameras = Cameras(grid)
