@@ -7,13 +7,13 @@ import ./swirl { Swirl }
 import ./transport
 
 // No step is longer than a tick, or runs past the end of one.
-pub const tick = 20ms
+const tick = 20ms
 
 // How fast an upright film of ordinary mix slides down, in centimeters a second.
 const sliding_speed = 0.1
 
-// The underside can hold a film of this many nanometers. Any more drips off.
-pub const dripping_thickness = 3000
+// The underside can hold a film of this many nanometers, or what it began with if that's more.
+const dripping_thickness = 3000
 
 type SquareMicrometers = Int where it > 0
 
@@ -78,7 +78,7 @@ pub fn Bubble.step(edit self, grid: Grid) {
   crossing = transport.carried(mesh, flow, @thicknesses(), span.float_seconds())
   move_liquid(edit @film, grid, crossing, area_scale(@recipe))
   evaporate(edit @film, @areas, dried_by(@recipe, @age), dried_by(@recipe, @age + span))
-  drip(edit @film, @areas, grid)
+  drip(edit @film, @areas, grid, max(dripping_thickness, @recipe.thickness))
   @hole = find_hole(@film.cells, @areas, @recipe.breaking)
 
   @swirl.advance(grid, @recipe, flow, @thicknesses(), span.float_seconds())
@@ -104,9 +104,9 @@ fn evaporate(edit liquid: Film, areas: [SquareMicrometers], dried_before: F64, d
   }
 }
 
-fn drip(edit liquid: Film, areas: [SquareMicrometers], grid: Grid) {
+fn drip(edit liquid: Film, areas: [SquareMicrometers], grid: Grid, thickest: Int) {
   for cell, center in grid.finest().centers {
-    if center.y < 0 { liquid.drip(cell, dripping_thickness * areas[cell]) }
+    if center.y < 0 { liquid.drip(cell, thickest * areas[cell]) }
   }
 }
 

@@ -29,6 +29,11 @@ test "a still bubble drips from below, and pops at the top" {
   expect bubble.film.dripped > 0
 }
 
+test "a very thick film doesn't shed its underside and pop there" {
+  bubble = aged(Recipe { ..ordinary, diameter: 500, thickness: 10_000, evaporation: 10_000 }, 1m)
+  expect bubble.hole == 0 and bubble.age == 1s
+}
+
 // Near the top, the film slides at w times its angle from there, so it thins by exp(-2 w t).
 test "the top thins as the exact solution says" {
   bubble = aged(Recipe { ..ordinary, evaporation: 0 }, 5s, detail: 4)
