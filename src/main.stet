@@ -2,7 +2,7 @@ import cli
 import io
 import ./grid { Detail, Grid }
 import ./puff { Puff }
-import ./recipe { Centimeters, Evaporation, Nanometers, Recipe, Syrupiness }
+import ./recipe { Centimeters, Evaporation, Nanometers, Puffs, Recipe, Syrupiness }
 import ./show { Interval, Schedule }
 import ./sphere { Place }
 
@@ -20,7 +20,7 @@ data Options {
   syrupiness: Syrupiness = 1,    // 1 is ordinary mix, and 2 drains half as fast
   evaporation: Evaporation = 8,  // the thickness that dries up each second
   breaking: Nanometers = 10,     // the film fails below this thickness
-  puffs: List<Puff>,             // blow on it: SECONDS,LATITUDE,LONGITUDE,HEADING,STRENGTH
+  puffs: Puffs,                  // blow on it: SECONDS,LATITUDE,LONGITUDE,HEADING,STRENGTH
   still: Bool,                   // leave out the three puffs that it gets if there's no --puff
   interval: Interval = 1s,       // the time between frames
   time_limit: Interval = 2m,     // stop here if it hasn't popped

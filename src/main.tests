@@ -112,6 +112,15 @@ test "a setting that's out of range is refused by name" with scenarios {
   })
 }
 
+test "a hundred puffs at once are followed, and one more is refused" with scenarios {
+  with_tool(() => {
+    puff = " --puff 0,0,0,0,10"
+    expect run_command(drying + puff.repeat(100)).stdout.starts_with("Popped")
+    ran = run_command(drying + puff.repeat(101))
+    expect ran.exit_code == 2 and ran.stderr.contains("at most 100 times")
+  })
+}
+
 test "a folder that can't be made is reported" with scenarios {
   with_tool(() => {
     ran = run_command("notes.txt --detail 1")
