@@ -1,26 +1,19 @@
 #!/bin/sh
-# Tests the output and exit codes of the built program, $PROGRAM. It runs in an empty folder.
+# Runs the built program, $PROGRAM, at the ends of its ranges. It starts in an empty folder.
 set -eu
 
-# Runs a command, saves what it prints in the files out and err, and checks its exit code.
-expect_exit() {
-  expected_code=$1
-  shift
-  code=0
-  "$@" > out 2> err || code=$?
-  if [ "$code" != "$expected_code" ]; then
-    echo "$*: expected exit code $expected_code, but got $code: $(cat err)"
-    exit 1
-  fi
-}
-
 expect_text() {
-  grep -qF -- "$2" "$1" || { echo "expected '$2' in $1, but got: $(cat "$1")"; exit 1; }
+  grep -qF -- "$2" "$1" || { echo "expected '$2' in $1, but got: $(head -c 500 "$1")"; exit 1; }
 }
 
-expect_exit 0 "$PROGRAM" show
-expect_text out 'Popped after'
-expect_text show/chart.svg 'breaks below 10 nm'
+# The most liquid, on the finest grid.
+"$PROGRAM" largest --size 500 --thickness 10000 --evaporation 10000 --detail 7 > out
+expect_text out 'Popped after 1.00 s (step 50)'
+expect_text largest/chart.svg 'breaks below 10 nm'
 
-expect_exit 0 "$PROGRAM" --help
+# The least liquid, draining fastest.
+"$PROGRAM" smallest --size 1 --thickness 2 --breaking 1 --syrupiness 0.01 --evaporation 0 > out
+expect_text out 'at the very top'
+
+"$PROGRAM" --help > out
 expect_text out usage
