@@ -12,3 +12,15 @@
 4. No frame follows the pop.
 5. The place that's marked is where the film really failed.
 6. A color on the bubble means the same thickness as it does on the chart.
+
+## Other rules
+- A run first removes the frames and the chart of an earlier run in the same folder, and nothing else. Runs at the same time need separate folders.
+- A step lasts 20 ms, or less while the film moves fast. A frame, or the time limit, falls on the first step at or after its time, and a step is drawn at most once.
+- A film exactly at the breaking thickness holds. One that starts below it pops at step 0, with one frame.
+- If several cells fail in the same step, the thinnest is marked. In a tie, it's the first in the grid, which begins at the top.
+- The lower half drips wherever it's thicker than both 3,000 nm and the starting thickness.
+- A bigger bubble drains more slowly. A puff covers the same share of a bubble of any size.
+- Puffs only move liquid, and don't dry it. One that's timed after the end does nothing.
+- A bubble that outlasts the time limit is reported as still whole, with no ring, and the command exits with 0.
+- The countdown leaves out any color that the thinnest spot never had.
+- Nothing is random: the same settings give the same pictures.
