@@ -25,6 +25,11 @@ pub fn Film.move(edit self, from: Int, to: Int, amount: Units) {
   claim @at_start == old @at_start and @cells.size == old @cells.size
   claim @evaporated == old @evaporated and @dripped == old @dripped
   claim if from != to { @cells[to] == old @cells[to] + min(amount, old @cells[from]) }
+  claim if from != to { @cells[from] == max(old @cells[from] - amount, 0) }
+  claim if from == to { @cells[from] == old @cells[from] }
+  claim every other, units in old @cells {
+    if other != from and other != to { @cells[other] == units }
+  }
 
   moved = min(amount, @cells[from])
   @cells[from] -= moved
@@ -36,6 +41,9 @@ pub fn Film.evaporate(edit self, cell: Int, amount: Units) {
   claim @at_start == old @at_start and @cells.size == old @cells.size
   claim @dripped == old @dripped
   claim @cells[cell] == max(old @cells[cell] - amount, 0)
+  claim every other, units in old @cells {
+    if other != cell { @cells[other] == units }
+  }
 
   dried = min(amount, @cells[cell])
   @cells[cell] -= dried
@@ -47,6 +55,9 @@ pub fn Film.drip(edit self, cell: Int, capacity: Units) {
   claim @at_start == old @at_start and @cells.size == old @cells.size
   claim @evaporated == old @evaporated
   claim @cells[cell] == min(old @cells[cell], capacity)
+  claim every other, units in old @cells {
+    if other != cell { @cells[other] == units }
+  }
 
   if @cells[cell] > capacity {
     @dripped += @cells[cell] - capacity
