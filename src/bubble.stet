@@ -91,6 +91,10 @@ pub fn Bubble.step(edit self, grid: Grid) {
 }
 
 fn move_liquid(edit liquid: Film, grid: Grid, crossing: [F64], scale: F64) {
+  // Draining and stirring take nothing out of the film.
+  claim liquid.cells.sum() == old liquid.cells.sum()
+  claim liquid.evaporated == old liquid.evaporated and liquid.dripped == old liquid.dripped
+
   for at, border in grid.finest().borders {
     (from, to) = if crossing[at] > 0 { (border.from, border.to) } else { (border.to, border.from) }
     liquid.move(from, to, whole(crossing[at].abs() * scale))
@@ -99,12 +103,26 @@ fn move_liquid(edit liquid: Film, grid: Grid, crossing: [F64], scale: F64) {
 
 // Rounds the totals since the start, and not each step's share, so that rounding doesn't add up.
 fn evaporate(edit liquid: Film, areas: [SquareMicrometers], dried_before: F64, dried_after: F64) {
+  // Drying thickens no cell, and none of it is counted as dripping.
+  claim every cell, units in old liquid.cells { liquid.cells[cell] <= units }
+  claim liquid.dripped == old liquid.dripped
+
   for cell, area in areas {
     liquid.evaporate(cell, whole(F64(area) * dried_after) - whole(F64(area) * dried_before))
   }
 }
 
 fn drip(edit liquid: Film, areas: [SquareMicrometers], grid: Grid, thickest: Int) {
+  require liquid.cells.size == grid.finest().centers.size == areas.size
+
+  // The lower half sheds just what it can't hold, and nothing falls from anywhere else.
+  claim every cell, center in grid.finest().centers {
+    held = (old liquid.cells)[cell]
+    liquid.cells[cell] == if center.y < 0 { min(held, thickest * areas[cell]) } else { held }
+  }
+
+  claim liquid.evaporated == old liquid.evaporated
+
   for cell, center in grid.finest().centers {
     if center.y < 0 { liquid.drip(cell, thickest * areas[cell]) }
   }

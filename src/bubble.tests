@@ -29,6 +29,23 @@ test "a still bubble drips from below, and pops at the top" {
   expect bubble.film.dripped > 0
 }
 
+test "only the lower half drips" {
+  grid = Grid(2)
+  areas = Bubble(grid, ordinary).areas
+  var liquid = Film(areas.map(area => Units(5000 * area)))
+  drip(edit liquid, areas, grid, 3000)
+  for cell, center in grid.finest().centers {
+    expect liquid.cells[cell] == areas[cell] * if center.y < 0 { 3000 } else { 5000 }
+  }
+}
+
+test "the underside holds 3,000 nm, or what it began with if that's more" {
+  (thickness, held) = each((2990, 3000.0), (3000, 3000.0), (5000, 5000.0))
+  bubble = aged(Recipe { ..ordinary, thickness, evaporation: 0 }, 1s)
+  expect bubble.thicknesses()[1] == held
+  expect bubble.film.dripped > 0 and bubble.film.evaporated == 0
+}
+
 test "a very thick film doesn't shed its underside and pop there" {
   bubble = aged(Recipe { ..ordinary, diameter: 500, thickness: 10_000, evaporation: 10_000 }, 1m)
   expect bubble.hole == 0 and bubble.age == 1s
