@@ -38,8 +38,31 @@ pub type Bubble {
   claim if @hole is some(cell) {
     0 <= cell < @areas.size and @film.cells[cell] < @recipe.breaking * @areas[cell]
   }
+  // No other cell that has failed is thinner.
+  claim if @hole is some(cell) {
+    is_thinnest_failure(@film.cells, @areas, @recipe.breaking, cell)
+  }
+
+spec fn is_thinnest_failure(
+  cells: [Units],
+  areas: [SquareMicrometers],
+  breaking: Int,
+  hole: Int,
+) -> Bool {
+  opaque
+  cells.size == areas.size and 0 <= hole < cells.size and every cell, units in cells {
+    if units < breaking * areas[cell] {
+      not (F64(units) / F64(areas[cell]) < F64(cells[hole]) / F64(areas[hole]))
+    }
+  }
+}
 
 pub fn Bubble.new(grid: Grid, take recipe: Recipe) -> Bubble {
+  // It starts as an even film of the chosen thickness, and has lost nothing.
+  claim identical(result.recipe, old recipe) and result.steps == 0 and result.age == 0s
+  claim every cell, area in result.areas { result.film.cells[cell] == area * old recipe.thickness }
+  claim result.film.evaporated == 0 and result.film.dripped == 0
+
   areas = grid.finest().areas.map(area => SquareMicrometers(whole(area * area_scale(recipe))))
   liquid = Film(areas.map(area => Units(area * recipe.thickness)))
   hole = find_hole(liquid.cells, areas, recipe.breaking)
@@ -48,9 +71,21 @@ pub fn Bubble.new(grid: Grid, take recipe: Recipe) -> Bubble {
   Bubble { recipe, areas, film: liquid, hole, swirl: Swirl(grid), draining }
 }
 
-pub fn Bubble.has_popped(self) -> Bool { @hole is not none }
+pub fn Bubble.has_popped(self) -> Bool {
+  claim result == any cell, units in @film.cells { units < @recipe.breaking * @areas[cell] }
 
-pub fn Bubble.hole_center(self, grid: Grid) -> Vector? { grid.finest().centers[try @hole] }
+  @hole is not none
+}
+
+pub fn Bubble.hole_center(self, grid: Grid) -> Vector? {
+  // There's a place to mark exactly when it has popped, and that's the middle of the hole's cell.
+  claim (result is not none) == @has_popped()
+  claim if result is some(point) and @hole is some(cell) {
+    identical(point, grid.finest().centers[cell])
+  }
+
+  grid.finest().centers[try @hole]
+}
 
 // Each cell's thickness, in nanometers.
 pub fn Bubble.thicknesses(self) -> List<F64> {
@@ -67,7 +102,13 @@ pub fn Bubble.step(edit self, grid: Grid) {
   // Nothing happens after the pop, so the step that pops is the first with a cell too thin.
   proved require not @has_popped()
   claim @steps == old @steps + 1
-  claim @film.at_start == old @film.at_start and @recipe.breaking == old @recipe.breaking
+  claim @film.at_start == old @film.at_start
+
+  // A step can't put off the pop by changing what "too thin" means.
+  claim identical(@recipe, old @recipe) and @areas == old @areas
+
+  // Liquid that has left never comes back.
+  claim @film.evaporated >= old @film.evaporated and @film.dripped >= old @film.dripped
 
   mesh = grid.finest()
   var flow = @swirl.flow(grid)
@@ -130,8 +171,33 @@ fn drip(edit liquid: Film, areas: [SquareMicrometers], grid: Grid, thickest: Int
 
 // The thinnest of the cells that are below the breaking thickness, or the first of them in a tie.
 fn find_hole(cells: [Units], areas: [SquareMicrometers], breaking: Nanometers) -> Int? {
+  proved require cells.size == areas.size
+  claim if result is none {
+    every cell, units in cells { units >= breaking * areas[cell] }
+  }
+
+  claim if result is some(cell) {
+    0 <= cell < cells.size and cells[cell] < breaking * areas[cell]
+  }
+
+  claim if result is some(cell) { is_thinnest_failure(cells, areas, breaking, cell) }
+
   var hole: Int? = none, thinnest = 0.0
   for cell, units in cells {
+    invariant if hole is none {
+      every seen in 0..cell { cells[seen] >= breaking * areas[seen] }
+    }
+
+    invariant if hole is some(found) {
+      0 <= found < cell and identical(thinnest, F64(cells[found]) / F64(areas[found]))
+    }
+
+    invariant every seen in 0..cell {
+      if cells[seen] < breaking * areas[seen] {
+        not (F64(cells[seen]) / F64(areas[seen]) < thinnest)
+      }
+    }
+
     if units >= breaking * areas[cell] { continue }
     thickness = F64(units) / F64(areas[cell])
     if hole is none or thickness < thinnest {
