@@ -21,13 +21,32 @@ pub fn perform(folder: Path, grid: Grid, recipe: Recipe, schedule: Schedule) -> 
     every save_frame(bubble: shown) returned _ { not shown.has_popped() }
   }
 
+  // The frames are numbered 0, 1, 2 and so on, and a higher number shows a later step.
+  claim before save_frame(_, number, _, _, _) { number == save_frame.calls.size }
+  claim before save_frame(_, number, _, _, next) {
+    every save_frame(_, earlier, _, _, shown) returned _ {
+      earlier < number and shown.steps < next.steps
+    }
+  }
+
   // The last frame is of the pop, unless the time ran out first.
   claim if succeeds {
     last save_frame(bubble: shown) returned _
       and (shown.has_popped() or shown.age >= schedule.time_limit)
   }
 
+  // No step begins once the time has run out.
+  claim before Bubble.step(stepped, _) { stepped.age < schedule.time_limit }
+
+  // No frame is saved among an earlier run's, and none of this run's is removed.
+  claim before save_frame(into, _, _, _, _) {
+    into == folder and remove_earlier_pictures(folder) returned _
+  }
+
+  claim before remove_earlier_pictures(_) { save_frame never called and save_chart never called }
+
   claim never uses io.save except [save_frame, save_chart]
+  claim never uses files except [io.make_folders, remove_earlier_pictures, save_frame, save_chart]
 
   io.make_folders(folder)
   remove_earlier_pictures(folder)
@@ -64,8 +83,18 @@ fn is_frame_name(name: Str) -> Bool {
 
 fn frame_name(number: Int) -> Text { "frame-{number.zero_pad(4)}.svg" }
 
+fn frame_path(folder: Path, number: Int) -> Path { "{folder}/{frame_name(number)}" }
+
 fn save_frame(folder: Path, number: Int, cameras: Cameras, grid: Grid, bubble: Bubble) {
-  io.save("{folder}/{frame_name(number)}", cameras.draw(grid, bubble), durable: false)
+  // It saves just this bubble's picture, under this number's name.
+  claim before io.save(path, contents, _) {
+    path == frame_path(folder, number) and contents == cameras.draw(grid, bubble).bytes
+  }
+
+  claim if succeeds { io.save returned _ }
+  claim never uses files except [io.save]
+
+  io.save(frame_path(folder, number), cameras.draw(grid, bubble), durable: false)
 }
 
 fn save_chart(folder: Path, source: Str) {
