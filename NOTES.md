@@ -15,6 +15,7 @@
 
 ## Other rules
 - A run first removes the frames and the chart of an earlier run in the same folder, and nothing else. Runs at the same time need separate folders.
+- Frames' names sort in the order of the frames, so the pop is listed last. A number gets an x for each digit past the fourth: frame-9999.svg is followed by frame-x10000.svg.
 - A step lasts 20 ms, or less while the film moves fast. A frame, or the time limit, falls on the first step at or after its time, and a step is drawn at most once.
 - A film exactly at the breaking thickness holds. One that starts below it pops at step 0, with one frame.
 - If several cells fail in the same step, the thinnest is marked. In a tie, it's the first in the grid, which begins at the top.

@@ -76,12 +76,19 @@ fn remove_earlier_pictures(folder: Path) {
   }
 }
 
+// Earlier versions put no x before a long number, and their frames have to go too.
 fn is_frame_name(name: Str) -> Bool {
-  number = name.trim_prefix("frame-").trim_suffix(".svg").to_int() else return false
-  number >= 0 and name == frame_name(number)
+  digits = name.trim_prefix("frame-").trim_suffix(".svg").trim_chars("x")
+  number = digits.to_int() else return false
+  number >= 0 and (name == frame_name(number) or name == "frame-{number.zero_pad(4)}.svg")
 }
 
-fn frame_name(number: Int) -> Text { "frame-{number.zero_pad(4)}.svg" }
+// There's an x for each digit past the fourth, or frame 10000 would be listed before frame 9999.
+fn frame_name(number: Int) -> Text {
+  digits = number.zero_pad(4)
+  marks = "x".repeat(digits.size - 4)
+  "frame-{marks}{digits}.svg"
+}
 
 fn frame_path(folder: Path, number: Int) -> Path { "{folder}/{frame_name(number)}" }
 
