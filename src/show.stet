@@ -71,9 +71,24 @@ pub fn perform(folder: Path, grid: Grid, recipe: Recipe, schedule: Schedule) -> 
 
 // Frames left by a longer-lived bubble would seem to follow this one's pop.
 fn remove_earlier_pictures(folder: Path) {
-  for name in io.list_names(folder) {
-    if name == chart_name or is_frame_name(name) { io.remove("{folder}/{name}", durable: false) }
+  // It removes nothing but the chart and the frames in this folder.
+  claim before io.remove(path, _) {
+    any io.list_names(_) returned names {
+      any name in names {
+        (name == chart_name or is_frame_name(name)) and path == path_in(folder, name)
+      }
+    }
   }
+
+  claim never uses files except [io.list_names, io.remove, io.sync]
+
+  for name in io.list_names(folder) {
+    if name == chart_name or is_frame_name(name) {
+      io.remove(path_in(folder, name), durable: false)
+    }
+  }
+
+  io.sync(folder)  // Otherwise a power cut could undo the removals, and yet keep the new frames.
 }
 
 // Earlier versions put no x before a long number, and their frames have to go too.
@@ -90,22 +105,22 @@ fn frame_name(number: Int) -> Text {
   "frame-{marks}{digits}.svg"
 }
 
-fn frame_path(folder: Path, number: Int) -> Path { "{folder}/{frame_name(number)}" }
+fn path_in(folder: Path, name: Str) -> Path { "{folder}/{name}" }
 
 fn save_frame(folder: Path, number: Int, cameras: Cameras, grid: Grid, bubble: Bubble) {
   // It saves just this bubble's picture, under this number's name.
   claim before io.save(path, contents, _) {
-    path == frame_path(folder, number) and contents == cameras.draw(grid, bubble).bytes
+    path == path_in(folder, frame_name(number)) and contents == cameras.draw(grid, bubble).bytes
   }
 
   claim if succeeds { io.save returned _ }
   claim never uses files except [io.save]
 
-  io.save(frame_path(folder, number), cameras.draw(grid, bubble), durable: false)
+  io.save(path_in(folder, frame_name(number)), cameras.draw(grid, bubble), durable: false)
 }
 
 fn save_chart(folder: Path, source: Str) {
-  io.save("{folder}/{chart_name}", source, durable: false)
+  io.save(path_in(folder, chart_name), source, durable: false)
 }
 
 fn summary(grid: Grid, bubble: Bubble, frames: Int) -> Text {

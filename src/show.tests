@@ -1,3 +1,44 @@
+import system { FakeDisk }
+import ./samples { ordinary }
+
+const every_step = Schedule { between_frames: 1us, time_limit: 1m }
+const earlier_names: List<Text> = ["chart.svg", "frame-0001.svg", "frame-x10000.svg"]
+
+with Fs, Disk, FileInfo, FileControl = FakeDisk.new()
+
+fn leave_earlier_run() {
+  io.make_folders("show")
+  for name in earlier_names { io.save("show/{name}", "earlier") }
+}
+
+fn pop_at_once() {
+  _ = perform("show", Grid(0), Recipe { ..ordinary, thickness: 1 }, every_step)
+}
+
+fn are_runs_mixed() -> Bool {
+  io.exists("show/frame-0000.svg")
+    and earlier_names.any(name => io.exists("show/{name}") and io.read("show/{name}") == "earlier")
+}
+
+test "a power cut brings back no earlier frame to follow the pop" {
+  leave_earlier_run()
+  pop_at_once()
+  Disk.restart(each(0..12))
+  expect not are_runs_mixed()
+}
+
+test "a run fails if it can't remove an earlier picture, and saves no frame beside it" {
+  leave_earlier_run()
+  Fs.denied = ["show/{each(earlier_names)}"]
+  expect pop_at_once() fails io.Error { reason: :denied, .. }
+  expect not io.exists("show/frame-0000.svg")
+}
+
+test "a run fails if the disk has no room for the pop, or for the chart" {
+  Fs.free_bytes = each(1_000_000, 3_000_000)
+  expect pop_at_once() fails io.Error { reason: :full, .. }
+}
+
 test "a folder lists the frames in order, even where their numbers gain a digit" {
   first_longer = 10.pow(each(1..=18))
   expect frame_name(first_longer - 1) < frame_name(first_longer)
