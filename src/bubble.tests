@@ -3,6 +3,22 @@ import ./puff { Puff }
 import ./samples { ordinary }
 import ./sphere { Place }
 
+// A bubble whose film is even but for one cell, which no recipe could place at will.
+pub fn spotted(
+  grid: Grid,
+  recipe: Recipe,
+  cell: Int,
+  nanometers: Int,
+  elsewhere: Int,
+  age: Duration = 0s,
+) -> Bubble {
+  even = Bubble(grid, recipe)
+  var cells = even.areas.map(area => Units(area * elsewhere))
+  cells[cell] = even.areas[cell] * nanometers
+  hole = find_hole(cells, even.areas, recipe.breaking)
+  Bubble { ..even, film: Film(cells), hole, age }
+}
+
 fn gust(time: Duration) -> Puff {
   Puff { time, place: Place { latitude: 40, longitude: 0 }, heading: 0, strength: 10 }
 }

@@ -1,0 +1,64 @@
+import ./bubble { spotted }
+import ./drawing { Drawing, Image }
+import ./samples { ordinary }
+
+fn darkest_pixel(image: Image) -> (Int, Int) {
+  var darkest = (0, 0), least = Int.max_value()
+  for y in image.top..image.top + image.height {
+    for x in image.left..image.left + image.width {
+      color = image.color_at(x, y) else continue
+      light = Int(color.red()) + color.green() + color.blue()
+      if light < least { (darkest, least) = ((x, y), light) }
+    }
+  }
+
+  darkest
+}
+
+fn distance(a: (Int, Int), b: (Int, Int)) -> F64 { F64(a.0 - b.0).hypot(F64(a.1 - b.1)) }
+
+// The outermost column of pixels is straight for the square root of the radius each way. So the
+// pixel that looks closest to a point on the rim can be that far along it.
+fn is_on_darkest(ring: (Int, Int), image: Image) -> Bool {
+  radius = F64(image.width / 2)
+  is_on_rim = distance(ring, image.middle()) > radius - 1
+  distance(ring, darkest_pixel(image)) <= if is_on_rim { radius.sqrt() } else { 3.0 }
+}
+
+// The film is silver, and black at the hole. Two of these cells are on the rim of every view.
+test "a hole anywhere is ringed in some view, and every ring is on the hole" {
+  set_time_limit(120s)
+  grid = Grid(1)
+  cameras = Cameras(grid)
+  for cell, center in grid.finest().centers {
+    seen = Drawing(cameras.draw(grid, spotted(grid, ordinary, cell, 0, elsewhere: 100)))
+    expect not seen.hole_rings.is_empty()
+    for ring in seen.hole_rings {
+      view = seen.images.first_where(
+        image => distance(ring, image.middle()) <= F64(image.height / 2 + 1)
+      )
+      expect view is some(image) and is_on_darkest(ring, image)
+    }
+
+    expect seen.labels[0].words == "Pop! At 0.00 s the film fails {words.place(center)}"
+  }
+}
+
+test "a film that only just holds has no ring" {
+  grid = Grid(1)
+  bubble = spotted(grid, ordinary, 0, ordinary.breaking, elsewhere: 100)
+  expect Drawing(Cameras(grid).draw(grid, bubble)).hole_rings.is_empty()
+}
+
+test "each small view looks from where its caption says" {
+  (caption, eye) = each(
+    ("from above", Place { latitude: 90, longitude: 0 }),
+    ("from behind and below", Place { latitude: -30, longitude: 180 }),
+  )
+  grid = Grid(0)
+  cell = grid.finest().centers.find_max_by(center => center.dot(eye.point())) else panic("no cells")
+  seen = Drawing(Cameras(grid).draw(grid, spotted(grid, ordinary, cell, 0, elsewhere: 100)))
+  label = seen.label(caption)
+  above = seen.images.first_where(image => image.color_at(label.x, label.y - 40) is not none)
+  expect above is some(image) and seen.hole_rings.any(ring => distance(ring, image.middle()) < 10)
+}
