@@ -20,6 +20,7 @@
 - A film exactly at the breaking thickness holds. One that starts below it pops at step 0, with one frame.
 - If several cells fail in the same step, the thinnest is marked. In a tie, it's the first in the grid, which begins at the top.
 - The lower half drips wherever it's thicker than both 3,000 nm and the starting thickness.
+- The scale ends at 3,000 nm, and a thicker film is marked at its end. Such a film has the same gray, but for a faint tint toward the rim.
 - A bigger bubble drains more slowly. A puff covers the same share of a bubble of any size.
 - Puffs only move liquid, and don't dry it. One that's timed after the end does nothing.
 - A bubble that outlasts the time limit is reported as still whole, with no ring, and the command exits with 0.

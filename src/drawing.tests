@@ -38,6 +38,11 @@ pub fn Drawing.label(self, words: Str) -> read Label {
   @labels.first_where(label => label.words == words) else panic("no label says {words}")
 }
 
+// The thicknesses that are printed under the scale, and where each stands.
+pub fn Drawing.numbers(self) -> List<(Int, Int)> {
+  @labels.filter_map(label => label.words.trim_suffix("+ nm").to_int().map(n => (n, label.x)))
+}
+
 // Where the upright lines of one ink stand.
 pub fn Drawing.lines_in(self, ink: Ink) -> List<Int> {
   @uprights.filter(line => line.stroke == ink.code).map(line => line.x)

@@ -1,5 +1,9 @@
 import ./bubble { spotted }
+import ./chart
+import ./countdown { Countdown }
 import ./drawing { Drawing, Image }
+import ./optics { Patch }
+import ./recipe { Recipe }
 import ./samples { ordinary }
 
 fn darkest_pixel(image: Image) -> (Int, Int) {
@@ -61,4 +65,52 @@ test "each small view looks from where its caption says" {
   label = seen.label(caption)
   above = seen.images.first_where(image => image.color_at(label.x, label.y - 40) is not none)
   expect above is some(image) and seen.hole_rings.any(ring => distance(ring, image.middle()) < 10)
+}
+
+test "the scale under a frame is the chart's middle row, with the same numbers" {
+  grid = Grid(0)
+  bubble = Bubble(grid, ordinary)
+  frame = Drawing(Cameras(grid).draw(grid, bubble))
+  key = Drawing(chart.draw(grid, bubble, Countdown()))
+  (strip, band) = (frame.images[3], key.images[0])
+  expect (strip.left, strip.width) == (band.left, band.width)
+  for y in strip.top..strip.top + strip.height {
+    for x in strip.left..strip.left + strip.width {
+      expect strip.color_at(x, y) == band.color_at(x, band.top)
+    }
+  }
+
+  expect frame.numbers() == key.numbers() and frame.numbers().size == 16
+}
+
+test "the marker and the breaking line stand at their numbers on the scale" {
+  (thinnest, breaking) = each((10, 25), (100, 10), (400, 50), (2000, 300))
+  grid = Grid(0)
+  bubble = spotted(grid, Recipe { ..ordinary, breaking }, 7, thinnest, elsewhere: 2500)
+  seen = Drawing(Cameras(grid).draw(grid, bubble))
+  expect seen.lines_in(:bright) == [seen.label("{thinnest}").x]
+  expect seen.label("thinnest spot: {thinnest} nm").x == seen.label("{thinnest}").x
+  expect seen.lines_in(:alarm) == [seen.label("{breaking}").x]
+  expect seen.label("breaks below {breaking} nm").x == seen.label("{breaking}").x
+}
+
+test "each view of an even film has its thickness's colors, from the middle to the rim" {
+  thickness = each(100, 800)
+  grid = Grid(1)
+  seen = Drawing(Cameras(grid).draw(grid, Bubble(grid, Recipe { ..ordinary, thickness })))
+  for view in seen.images[..3] {
+    (middle_x, middle_y) = view.middle()
+    for y in view.top..view.top + view.height {
+      for x in view.left..view.left + view.width {
+        pixels_out = (F64(x - middle_x) + 0.5).hypot(F64(y - middle_y) + 0.5)
+        toward_rim = pixels_out / F64(view.width / 2)
+        if toward_rim > 1 {
+          expect view.color_at(x, y) is none
+        } else {
+          patch = Patch { nanometers: F64(thickness), facing: toward_rim.asin().cos() }
+          expect view.color_at(x, y) == optics.color(patch)
+        }
+      }
+    }
+  }
 }

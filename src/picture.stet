@@ -20,6 +20,13 @@ pub fn paint(width: Int, height: Int, patches: [Patch?]) -> Picture {
     if patch is some(film) { result.pixels[at] == optics.color(film) }
   }
 
+  // Nothing else is painted, and the rows keep their length.
+  claim every at, patch in patches {
+    if patch is none { result.pixels[at] is none }
+  }
+
+  claim result.width == width and result.height == height
+
   Picture { width, height, pixels: patches.map(patch => patch.map(optics.color)) }
 }
 

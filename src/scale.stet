@@ -6,7 +6,7 @@ import ./svg { Page }
 pub const left = 100
 pub const width = 1000
 
-// Any thicker film is the same gray.
+// Any thicker film is the same gray, but for a faint tint toward the bubble's rim.
 const thickest = 3000
 const ticks: List<Int> = [0, 10, 25, 50, 100, 150, 200, 300, 400, 500, 600, 800, 1000, 1500, 2000]
 
