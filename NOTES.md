@@ -24,5 +24,5 @@
 - A bigger bubble drains more slowly. A puff covers the same share of a bubble of any size.
 - Puffs only move liquid, and don't dry it. One that's timed after the end does nothing.
 - A bubble that outlasts the time limit is reported as still whole, with no ring, and the command exits with 0.
-- The countdown leaves out any color that the thinnest spot never had.
+- The countdown leaves out any color that the thinnest spot had at no step, or had only after a thinner color.
 - Nothing is random: the same settings give the same pictures.

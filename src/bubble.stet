@@ -89,6 +89,9 @@ pub fn Bubble.hole_center(self, grid: Grid) -> Vector? {
 
 // Each cell's thickness, in nanometers.
 pub fn Bubble.thicknesses(self) -> List<F64> {
+  claim result.size == @areas.size
+  claim every cell, area in @areas { identical(result[cell], F64(@film.cells[cell]) / F64(area)) }
+
   List.filled_by(@areas.size, cell => F64(@film.cells[cell]) / F64(@areas[cell]))
 }
 

@@ -1,3 +1,4 @@
+import ./bubble { spotted }
 import ./drawing { Drawing }
 import ./optics { Patch }
 import ./samples { ordinary }
@@ -50,4 +51,45 @@ test "a film that's off the scale has the gray at its end, or nearly that toward
       }
     }
   }
+}
+
+// The thin spot is in another cell at each moment, so a picture of the wrong one would miss it.
+test "each countdown picture looks at the thinnest spot as it was then" {
+  (ending, last_thickness) = each(("Pop!", 14), ("Whole", 20))
+  moments = [
+    ("Magenta", 400, 1s),
+    ("Yellow", 330, 2s),
+    ("Blue", 230, 4s),
+    ("Gold", 150, 7s),
+    ("Silver", 70, 11s),
+    (ending, last_thickness, 16s),
+  ]
+
+  grid = Grid(0)
+  var countdown = Countdown(), bubble = Bubble(grid, ordinary)
+  for at, (_, nanometers, age) in moments {
+    bubble =
+      spotted(grid, ordinary, 2 * at + 1, nanometers, elsewhere: nanometers * 3 / 2, age: age)
+    countdown.watch(bubble)
+  }
+
+  seen = Drawing(draw(grid, bubble, countdown))
+  expect seen.images.size == 7
+  for at, (title, nanometers, age) in moments {
+    picture = seen.images[1 + at]
+    (x, y) = picture.middle()
+    expect picture.shows(x, y, Patch { nanometers: F64(nanometers), facing: 1 })
+
+    is_counted_down = ending == "Pop!" and title != ending
+    when = if is_counted_down {
+      "{16 - age.seconds()}.00 s left"
+    } else {
+      "at {age.seconds()}.00 s"
+    }
+
+    below = seen.labels.filter(label => label.x == x and label.y > y).map(label => label.words)
+    expect below == [title, when, "{nanometers} nm"]
+  }
+
+  expect seen.hole_rings == if ending == "Pop!" { [seen.images[6].middle()] } else { [] }
 }

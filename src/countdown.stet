@@ -14,11 +14,28 @@ pub table Warning | title: Str | thickest: F64 | thinnest: F64 {
 pub data Sighting { warning: Warning, age: Duration, spot: Spot, thicknesses: List<F64> }
 
 pub type Countdown { pub readonly sightings: List<Sighting> }
+  // The colors come from thickest to thinnest, and none comes twice.
+  claim every at in 1..@sightings.size {
+    Int(@sightings[at - 1].warning) < Int(@sightings[at].warning)
+  }
+  // Each is named for a thickness that its spot really had.
+  claim every seen in @sightings {
+    seen.warning.thinnest <= seen.spot.nanometers <= seen.warning.thickest
+  }
 
 pub fn Countdown.new() -> Countdown { Countdown { sightings: [] } }
 
 // Call this at every step. It keeps the first moment of each color.
 pub fn Countdown.watch(edit self, bubble: Bubble) {
+  // What was seen before is kept, and anything that's added is of this bubble as it is now.
+  spec kept = old @sightings.size
+  claim kept <= @sightings.size and identical(@sightings[..kept], (old @sightings)[..])
+  claim every seen in @sightings[kept..] {
+    seen.age == bubble.age
+      and identical(seen.spot, bubble.thinnest())
+      and identical(seen.thicknesses, bubble.thicknesses())
+  }
+
   spot = bubble.thinnest()
   warning = warning_for(spot.nanometers) else return
   if @sightings.last() is some(latest) and Int(latest.warning) >= Int(warning) { return }

@@ -1,3 +1,4 @@
+import ./bubble { spotted }
 import ./grid { Grid }
 import ./optics { Patch }
 import ./recipe { Recipe }
@@ -20,6 +21,17 @@ test "an ordinary bubble gives each warning once, in order" {
 
 test "a color that the thinnest spot never had is left out" {
   expect warnings(Recipe { ..ordinary, thickness: 300, breaking: 100 }) == [:blue, :gold]
+}
+
+test "a color's first moment is kept, even if stirring thickens the spot again" {
+  grid = Grid(0)
+  var countdown = Countdown()
+  for second, nanometers in [411, 410, 400, 341, 220, 400, 230, 50] {
+    countdown.watch(spotted(grid, ordinary, 3, nanometers, elsewhere: 800, age: second * 1s))
+  }
+
+  kept = countdown.sightings.map(seen => (seen.warning, seen.age))
+  expect kept == [(:magenta, 1s), (:blue, 4s), (:silver, 7s)]
 }
 
 test "each warning is named for the color that it's painted" {
