@@ -26,9 +26,17 @@ pub fn Drawing.new(source: Str) -> Drawing {
       drawing.labels.push(Label { x: number(tag, "x"), y: number(tag, "y"), words })
     } else if tag.starts_with("<line") and number(tag, "x1") == number(tag, "x2") {
       drawing.uprights.push(Upright { x: number(tag, "x1"), stroke: attribute(tag, "stroke") })
-    } else if tag.starts_with("<circle") and attribute(tag, "stroke") == Ink.alarm.code {
-      drawing.hole_rings.push((number(tag, "cx"), number(tag, "cy")))
+    } else if tag.starts_with("<circle") {
+      middle = (number(tag, "cx"), number(tag, "cy"))
+      drawing.hole_rings.retain(ring => ring != middle)  // One that's drawn over doesn't count.
+      if attribute(tag, "stroke") == Ink.alarm.code { drawing.hole_rings.push(middle) }
     }
+  }
+
+  [width, height] = between(source, "viewBox='0 0 ", '\'').words().filter_map(word => word.to_int())
+    else panic("the page has no size")
+  for image in drawing.images {
+    expect 0 <= image.left <= width - image.width and 0 <= image.top <= height - image.height
   }
 
   drawing

@@ -7,6 +7,13 @@ test "the top is drawn up, east is drawn right, and the back is hidden" {
   expect view.offset_of(Place { latitude: 0, longitude: 120 }.point()) is none
 }
 
+test "a point on the rim is shown, and one just behind it isn't" {
+  view = View(Grid(0), front, 10)
+  side = each(-1, 1)
+  expect view.offset_of(Place { latitude: 0, longitude: F64(side) * 90 }.point()) == (side * 10, 0)
+  expect view.offset_of(Place { latitude: 0, longitude: F64(side) * 90.01 }.point()) is none
+}
+
 test "a cell is ringed just where it's painted" {
   grid = Grid(1)
   eye = Place { latitude: each(25.0, 90.0), longitude: each(0.0, 130.0) }

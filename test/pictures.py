@@ -25,7 +25,12 @@ def pixels(image):
         chunks[png[at + 4:at + 8]] = png[at + 8:end]
         at = end + 4
     raw = zlib.decompress(chunks[b"IDAT"])
-    stride = 1 + 4 * int.from_bytes(chunks[b"IHDR"][:4], "big")
+    width, height = int(image.get("width")), int(image.get("height"))
+    stride = 1 + 4 * width
+
+    # A browser has to read the bytes as this does: eight-bit RGBA of that size, with no filter.
+    assert chunks[b"IHDR"] == struct.pack(">IIBBBBB", width, height, 8, 6, 0, 0, 0)
+    assert len(raw) == stride * height and not any(raw[::stride])
     rows = [raw[at + 1:at + stride] for at in range(0, len(raw), stride)]
     return [list(struct.iter_unpack("4B", row)) for row in rows]
 
