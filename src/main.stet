@@ -47,6 +47,10 @@ fn Options.recipe(self) -> Recipe {
   }
 }
 
+// A run is one performance, so its claims about frames cover all that the program saves.
+claim never uses files except [show.perform]
+claim before show.perform(_, _, _, _) { show.perform never called }
+
 fn main() -> u8 {
   options = cli.read<Options>("bubble") catch e { return cli.report(e) }
   schedule = Schedule { between_frames: options.interval, time_limit: options.time_limit }

@@ -1,5 +1,8 @@
 // These tests run the real main on a simulated machine.
 import server/scenarios { read_file, run_command, write_file }
+import ./bubble { Bubble }
+import ./drawing { Drawing }
+import ./words
 
 fn with_tool(scene: fn()) {
   scenarios.run(main, autostart: false, files: [("notes.txt", "mine")], scene)
@@ -31,14 +34,71 @@ test "the pop is the last frame, even between two intervals" with scenarios {
   })
 }
 
+test "each frame falls on the first step at or after its time" with scenarios {
+  with_tool(() => {
+    for (interval, times) in [
+      ("30ms", "0.00 s, 0.04 s, 0.06 s, 0.10 s, 0.12 s"),
+      ("5ms", "0.00 s, 0.02 s, 0.04 s, 0.06 s, 0.08 s, 0.10 s, 0.12 s"),
+    ] {
+      expect run_command("{drying} --interval {interval} --time-limit 110ms").exit_code == 0
+      frames = List.filled_by(10, n => read_file("show/frame-000{n}.svg")).filter_map(file => file)
+      expect frames.map(frame => Drawing(frame).labels[0].words).join(", ") == times
+    }
+  })
+}
+
+test "every setting reaches the bubble, and the summary is that bubble's" with scenarios {
+  gust = Puff { time: 1s, place: Place { latitude: 50, longitude: 20 }, heading: 30, strength: 9 }
+  grid = Grid(2)
+  var bubble = Bubble(grid, Recipe {
+    diameter: 6,
+    thickness: 2500,
+    syrupiness: 0.5,
+    evaporation: 90,
+    breaking: 900,
+    puffs: [gust],
+  })
+
+  while not bubble.has_popped() { bubble.step(grid) }
+  hole = bubble.hole else panic("it has popped")
+  film = bubble.film
+  expect hole != 0 and film.dripped > 0
+
+  with_tool(() => {
+    settings = "--size 6 --thickness 2500 --syrupiness 0.5 --evaporation 90 --breaking 900"
+    ran = run_command("show --detail 2 --interval 1h {settings} --puff 1,50,20,30,9")
+    place = words.place(grid.finest().centers[hole])
+    expect ran.stdout.lines().map(line => line.words().list().join(" ")) == [
+      "Popped after {words.seconds(bubble.age)} (step {bubble.steps}), {place}.",
+      "Saved 2 frames and chart.svg. The last is frame-0001.svg.",
+      "Liquid, in attoliters:",
+      "at the start {film.at_start.with_commas()}",
+      "evaporated {film.evaporated.with_commas()}",
+      "dripped {film.dripped.with_commas()}",
+      "in the film {film.cells.sum().with_commas()}",
+    ]
+  })
+}
+
+// The film loses 80 nm in each step: 395, 315, 235, 155, 75 and then nothing.
+test "a color that lasts for only one step is in the countdown" with scenarios {
+  with_tool(() => {
+    ran = run_command("show --detail 1 --thickness 395 --syrupiness 1000 --evaporation 4000")
+    expect ran.exit_code == 0
+    labels = Drawing(saved("chart.svg")).labels.map(label => label.words)
+    expect labels.filter(label => label.ends_with(" s left"))
+      == ["0.10 s left", "0.06 s left", "0.04 s left", "0.02 s left"]
+  })
+}
+
 test "the chart counts down from each color to the pop" with scenarios {
   with_tool(() => {
     expect run_command(drying).exit_code == 0
     expect saved("chart.svg").count(" s left<") == 1
 
     // Silver comes at step 5, when 10 nm have dried and a trace has drained.
-    for words in [">88 nm<", ">0.80 s left<", ">Pop!<", ">at 0.90 s<"] {
-      expect saved("chart.svg").contains(words)
+    for caption in [">88 nm<", ">0.80 s left<", ">Pop!<", ">at 0.90 s<"] {
+      expect saved("chart.svg").contains(caption)
     }
   })
 }

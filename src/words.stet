@@ -27,3 +27,4 @@ expect seconds(1500ms) == "1.50 s"
 expect thickness(14.99) == "14 nm"
 expect place(Place { latitude: 90, longitude: 40 }.point()) == "at the very top"
 expect place(Place { latitude: 71.6, longitude: -0.2 }.point()) == "at latitude 72°, longitude 0°"
+expect place(Place { latitude: -9, longitude: -70 }.point()) == "at latitude -9°, longitude -70°"
