@@ -95,6 +95,26 @@ test "a puff changes nothing before its time, and then moves the thinnest spot" 
   expect aged(puffed, 6s).thinnest().cell != 0
 }
 
+test "a puff is blown once, wherever in its step it falls" {
+  on_the_tick = aged(Recipe { ..ordinary, puffs: [gust(100ms)] }, 200ms).film.cells
+  later = aged(Recipe { ..ordinary, puffs: [gust(each(100_001us, 119_999us))] }, 200ms).film.cells
+  expect later == on_the_tick and later != aged(ordinary, 200ms).film.cells
+}
+
+test "steps that are cut short still move on, and stop at every 20 ms" {
+  grid = Grid(3)
+  var bubble = Bubble(grid, Recipe { ..ordinary, puffs: List.filled(10, gust(0s)) })
+  var ages = List<Duration>()
+  while bubble.age < 1s and not bubble.has_popped() {
+    ages.push(bubble.age)
+    bubble.step(grid)
+    expect bubble.age > ages[ages.size - 1]
+  }
+
+  expect ages.size > 100
+  for ticks in 0..50 { expect ages.has(ticks * 20ms) }
+}
+
 // Draining alone would leave the top 800 exp(-0.1) = 724 nm thick.
 test "even violent stirring invents no thin spots" {
   grid = Grid(4)

@@ -25,6 +25,8 @@ test "the film goes the way that it's blown" {
   grid = Grid(3)
   expect unit(blown(grid, 0).drift(grid)).y > 0.99
   expect unit(blown(grid, 90).drift(grid)).x > 0.99
+  expect unit(blown(grid, 180).drift(grid)).y < -0.99
+  expect unit(blown(grid, -90).drift(grid)).x < -0.99
 }
 
 test "a thick patch sinks, and a thin one rises" {
@@ -34,6 +36,16 @@ test "a thick patch sinks, and a thin one rises" {
   var swirl = Swirl(grid)
   swirl.advance(grid, ordinary, swirl.flow(grid), thicknesses, 0.02)
   expect unit(swirl.drift(grid)).y * upward > 0.99
+}
+
+test "a swirl travels on in the way that it was blown" {
+  grid = Grid(3)
+  even = List.filled(grid.finest().centers.size, 500.0)
+  var swirl = blown(grid, 90)
+  for _ in 0..50 { swirl.advance(grid, ordinary, swirl.flow(grid), even, 0.02) }
+  var middle: Vector = vec3(0.0, 0.0, 0.0)
+  for cell, spin in swirl.spin { middle += grid.finest().centers[cell] * spin.powi(2) }
+  expect unit(middle).x > 0.05
 }
 
 test "syrup calms a swirl sooner" {
