@@ -40,7 +40,7 @@ The colors come from the physics of daylight reflected by the film's two surface
 
 Proved, and where each proof stops:
 - **The liquid.** The film starts at the chosen thickness. What's in it, plus what has evaporated and dripped, is always exactly what it began with, and what has left never comes back. Moving liquid changes only the two cells concerned, and drying or dripping only the one. Only the lower half drips. How much moves and dries, and how much the underside can hold, is only tested.
-- **The pop.** The bubble has popped exactly when some cell is below the breaking thickness, and it takes no step after that. Its hole is in such a cell, and no other failed cell is thinner, comparing thicknesses in floating point. That the ring and the words are put on that cell is only tested, with a hole in each cell of a coarse grid.
+- **The pop.** The bubble has popped exactly when some cell is below the breaking thickness, and it takes no step after that. Its hole is in such a cell, and no other failed cell's thickness, worked out in floating point, is less. The rounding of that is only tested. So is that the ring and the words are put on that cell, with a hole in each cell of a coarse grid.
 - **The frames.** They're numbered 0, 1, 2 and so on, a higher number shows a later step, and none is saved after one of a popped bubble. If a run finishes, its last frame is of the pop, unless the time limit came first. That the files' names sort as their numbers do, which steps get a frame, and that a run does finish are only tested.
 - **The folder.** A run removes only the chart and the files that it takes for frames, and only before it saves a picture. Knowing a frame by its name is only tested, and so is that all of an earlier run's are gone, even after a power cut.
 - **The colors.** The function that paints both the chart and the bubble gives each pixel of film its color by the one color calculation, and leaves the rest clear. That each pixel is given the right thickness and angle, and that the numbers and markers stand at the right colors, is only tested, by reading the pictures back.

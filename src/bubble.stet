@@ -15,6 +15,9 @@ const sliding_speed = 0.1
 // The underside can hold a film of this many nanometers, or what it began with if that's more.
 const dripping_thickness = 3000
 
+// An F64 holds any count below this exactly. A large bubble's cell on a coarse grid can have more.
+const exact_in_a_float = 1 << 53
+
 type SquareMicrometers = Int where it > 0
 
 pub data Spot { cell: Int, nanometers: F64 }
@@ -52,7 +55,7 @@ spec fn is_thinnest_failure(
   opaque
   cells.size == areas.size and 0 <= hole < cells.size and every cell, units in cells {
     if units < breaking * areas[cell] {
-      not (F64(units) / F64(areas[cell]) < F64(cells[hole]) / F64(areas[hole]))
+      not (thickness_of(units, areas[cell]) < thickness_of(cells[hole], areas[hole]))
     }
   }
 }
@@ -90,9 +93,11 @@ pub fn Bubble.hole_center(self, grid: Grid) -> Vector? {
 // Each cell's thickness, in nanometers.
 pub fn Bubble.thicknesses(self) -> List<F64> {
   claim result.size == @areas.size
-  claim every cell, area in @areas { identical(result[cell], F64(@film.cells[cell]) / F64(area)) }
+  claim every cell, area in @areas {
+    identical(result[cell], thickness_of(@film.cells[cell], area))
+  }
 
-  List.filled_by(@areas.size, cell => F64(@film.cells[cell]) / F64(@areas[cell]))
+  List.filled_by(@areas.size, cell => thickness_of(@film.cells[cell], @areas[cell]))
 }
 
 pub fn Bubble.thinnest(self) -> Spot {
@@ -192,17 +197,18 @@ fn find_hole(cells: [Units], areas: [SquareMicrometers], breaking: Nanometers) -
     }
 
     invariant if hole is some(found) {
-      0 <= found < cell and identical(thinnest, F64(cells[found]) / F64(areas[found]))
+      0 <= found < cell and identical(thinnest, thickness_of(cells[found], areas[found]))
     }
 
+    // No failed cell so far is thinner than the one that's been found.
     invariant every seen in 0..cell {
       if cells[seen] < breaking * areas[seen] {
-        not (F64(cells[seen]) / F64(areas[seen]) < thinnest)
+        not (thickness_of(cells[seen], areas[seen]) < thinnest)
       }
     }
 
     if units >= breaking * areas[cell] { continue }
-    thickness = F64(units) / F64(areas[cell])
+    thickness = thickness_of(units, areas[cell])
     if hole is none or thickness < thinnest {
       hole = cell
       thinnest = thickness
@@ -210,6 +216,18 @@ fn find_hole(cells: [Units], areas: [SquareMicrometers], breaking: Nanometers) -
   }
 
   hole
+}
+
+// In nanometers. Rounding never takes it across a whole number, so a cell reads as below the
+// breaking thickness exactly when it is.
+fn thickness_of(units: Units, area: SquareMicrometers) -> F64 {
+  claim never panics
+  claim if units < exact_in_a_float { identical(result, F64(units) / F64(area)) }
+
+  if units < exact_in_a_float { return F64(units) / F64(area) }
+  nanometers = F64(units / area)
+  just_below_next = (nanometers + 1) * (1 - F64.epsilon())
+  min(nanometers + F64(units % area) / F64(area), just_below_next)
 }
 
 // The nanometers that have evaporated from each cell by that age.

@@ -130,6 +130,23 @@ test "a film at the breaking thickness holds, and one below it doesn't" {
   expect aged(Recipe { ..ordinary, thickness: 15 }, 1s).steps == 1
 }
 
+test "a huge even film reads as just its thickness, and fails first at the top" {
+  huge = Recipe { ..ordinary, diameter: each(407.62056503116946, 450.0, 500.0), thickness: 9999 }
+  grid = Grid(each(0, 1))
+  holding = Bubble(grid, Recipe { ..huge, breaking: 9999 })
+  expect not holding.has_popped() and holding.thicknesses().all(thickness => thickness == 9999)
+  expect Bubble(grid, Recipe { ..huge, breaking: 10_000 }).hole == 0
+}
+
+// The largest bubble's whole surface is less than this.
+type CellArea = Int where 1 <= it <= 100_000_000_000_000
+
+test "a cell that's one unit short reads as thinner" (nanometers: Nanometers, area: CellArea) {
+  expect thickness_of(nanometers * area, area) == F64(nanometers)
+  expect thickness_of(nanometers * area - 1, area).floor() == F64(nanometers - 1)
+  expect thickness_of((2 * nanometers + 1) * area, 2 * area) == F64(nanometers) + 0.5
+}
+
 test "the hole is in the thinnest cell, and not in the one with the least liquid" {
   expect find_hole([10, 9, 20, 20], [1, 1, 4, 4], 10) == 2
   expect find_hole([10, 40], [1, 4], 10) is none
