@@ -118,6 +118,9 @@ pub fn Bubble.step(edit self, grid: Grid) {
   // Liquid that has left never comes back.
   claim @film.evaporated >= old @film.evaporated and @film.dripped >= old @film.dripped
 
+  // All of its dripping is by `drip`, which spares the upper half.
+  claim never uses Film.drip except [drip]
+
   mesh = grid.finest()
   var flow = @swirl.flow(grid)
   for at, area in @draining { flow[at] += area }
