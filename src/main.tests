@@ -80,6 +80,18 @@ test "every setting reaches the bubble, and the summary is that bubble's" with s
   })
 }
 
+// A puff has blown the thin cap down the front, and the last step dries up the top as well.
+test "a film that dries right through fails where it was thinnest" with scenarios {
+  with_tool(() => {
+    blown = "show --detail 4 --interval 1h --size 100 --evaporation 200 --puff 2,70,0,180,6"
+    place = "at latitude 20°, longitude 0°."
+    a_step_before = run_command("{blown} --breaking 5").stdout.lines()[0]
+    expect a_step_before == "Popped after 3.44 s (step 184), {place}"
+    dried_through = run_command("{blown} --breaking 1").stdout.lines()[0]
+    expect dried_through == "Popped after 3.46 s (step 185), {place}"
+  })
+}
+
 // The film loses 80 nm in each step: 395, 315, 235, 155, 75 and then nothing.
 test "a color that lasts for only one step is in the countdown" with scenarios {
   with_tool(() => {
