@@ -3,7 +3,15 @@ import ./puff { Puff }
 import ./samples { ordinary }
 import ./sphere { Place }
 
-// A bubble whose film is even but for one cell, which no recipe could place at will.
+// A bubble with a given thickness in each cell, which no recipe could place at will.
+pub fn uneven(grid: Grid, recipe: Recipe, nanometers: [Int], age: Duration = 0s) -> Bubble {
+  even = Bubble(grid, recipe)
+  cells = List.filled_by(nanometers.size, cell => Units(even.areas[cell] * nanometers[cell]))
+  hole = find_hole(cells, even.areas, recipe.breaking)
+  Bubble { ..even, film: Film(cells), hole, age }
+}
+
+// A bubble whose film is even but for one cell.
 pub fn spotted(
   grid: Grid,
   recipe: Recipe,
@@ -12,11 +20,9 @@ pub fn spotted(
   elsewhere: Int,
   age: Duration = 0s,
 ) -> Bubble {
-  even = Bubble(grid, recipe)
-  var cells = even.areas.map(area => Units(area * elsewhere))
-  cells[cell] = even.areas[cell] * nanometers
-  hole = find_hole(cells, even.areas, recipe.breaking)
-  Bubble { ..even, film: Film(cells), hole, age }
+  var thicknesses = List.filled(grid.finest().centers.size, elsewhere)
+  thicknesses[cell] = nanometers
+  uneven(grid, recipe, thicknesses, age)
 }
 
 fn gust(time: Duration) -> Puff {
@@ -150,6 +156,22 @@ test "a cell that's one unit short reads as thinner" (nanometers: Nanometers, ar
 test "the hole is in the thinnest cell, and not in the one with the least liquid" {
   expect find_hole([10, 9, 20, 20], [1, 1, 4, 4], 10) == 2
   expect find_hole([10, 40], [1, 4], 10) is none
+}
+
+type FastDrying = F64 where 500 <= it <= 10_000
+
+// The film is too big and syrupy to move, and dries evenly, so its thinnest cell fails first.
+test "however fast it dries, the hole is where it fails first" (
+  spare: [u8; 12],
+  breaking: Nanometers,
+  evaporation: FastDrying,
+) {
+  grid = Grid(0)
+  recipe = Recipe { diameter: 500, thickness: 10_000, syrupiness: 1000, evaporation, breaking }
+  var bubble = uneven(grid, recipe, spare.map(extra => breaking + extra))
+  while not bubble.has_popped() { bubble.step(grid) }
+  expect bubble.hole is some(cell) and spare[cell] == spare.min()
+  expect bubble.thinnest().cell == bubble.hole  // The chart's last picture looks at this spot.
 }
 
 test "any recipe keeps its liquid counted, and pops once a cell is too thin" (recipe: Recipe) {
