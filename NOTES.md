@@ -18,7 +18,7 @@
 - Frames' names sort in the order of the frames, so the pop is listed last. A number gets an x for each digit past the fourth: frame-9999.svg is followed by frame-x10000.svg.
 - A step lasts 20 ms, or less while the film moves fast. A frame, or the time limit, falls on the first step at or after its time, and a step is drawn at most once.
 - A film exactly at the breaking thickness holds. One that starts below it pops at step 0, with one frame.
-- If several cells fail in the same step, the thinnest is marked. In a tie, it's the first in the grid, which begins at the top.
+- If several cells fail in the same step, the thinnest is marked. In a tie, as when several dry up altogether, it's the one that was thinnest before that step's drying, and after that the first in the grid, which begins at the top.
 - The lower half drips wherever it's thicker than both 3,000 nm and the starting thickness.
 - The scale ends at 3,000 nm, and a thicker film is marked at its end. Such a film has the same gray, but for a faint tint toward the rim.
 - A bigger bubble drains more slowly. A puff covers the same share of a bubble of any size.

@@ -68,7 +68,7 @@ pub fn Bubble.new(grid: Grid, take recipe: Recipe) -> Bubble {
 
   areas = grid.finest().areas.map(area => SquareMicrometers(whole(area * area_scale(recipe))))
   liquid = Film(areas.map(area => Units(area * recipe.thickness)))
-  hole = find_hole(liquid.cells, areas, recipe.breaking)
+  hole = find_hole(liquid.cells, areas, recipe.breaking, thicknesses_of(liquid.cells, areas))
   sliding = sliding_speed / recipe.syrupiness / (recipe.diameter / 2)
   draining = transport.downhill(grid.finest()).map(area => area * sliding)
   Bubble { recipe, areas, film: liquid, hole, swirl: Swirl(grid), draining }
@@ -97,12 +97,15 @@ pub fn Bubble.thicknesses(self) -> List<F64> {
     identical(result[cell], thickness_of(@film.cells[cell], area))
   }
 
-  List.filled_by(@areas.size, cell => thickness_of(@film.cells[cell], @areas[cell]))
+  thicknesses_of(@film.cells, @areas)
 }
 
 pub fn Bubble.thinnest(self) -> Spot {
+  // Once it has popped, that's the hole, though other cells may have dried up too.
+  claim if @hole is some(cell) { result.cell == cell }
+
   thicknesses = @thicknesses()
-  cell = thicknesses.find_min_by(thickness => thickness) else panic("a grid has cells")
+  cell = @hole else thicknesses.find_min_by(thickness => thickness) else panic("a grid has cells")
   Spot { cell, nanometers: thicknesses[cell] }
 }
 
@@ -129,9 +132,10 @@ pub fn Bubble.step(edit self, grid: Grid) {
 
   crossing = transport.carried(mesh, flow, @thicknesses(), span.float_seconds())
   move_liquid(edit @film, grid, crossing, area_scale(@recipe))
+  before_drying = thicknesses_of(@film.cells, @areas)
   evaporate(edit @film, @areas, dried_by(@recipe, @age), dried_by(@recipe, @age + span))
   drip(edit @film, @areas, grid, max(dripping_thickness, @recipe.thickness))
-  @hole = find_hole(@film.cells, @areas, @recipe.breaking)
+  @hole = find_hole(@film.cells, @areas, @recipe.breaking, before_drying)
 
   @swirl.advance(grid, @recipe, flow, @thicknesses(), span.float_seconds())
   for puff in @recipe.puffs {
@@ -180,8 +184,14 @@ fn drip(edit liquid: Film, areas: [SquareMicrometers], grid: Grid, thickest: Int
   }
 }
 
-// The thinnest of the cells that are below the breaking thickness, or the first of them in a tie.
-fn find_hole(cells: [Units], areas: [SquareMicrometers], breaking: Nanometers) -> Int? {
+// The thinnest of the cells that are below the breaking thickness. Cells that dry up altogether
+// are equally thin, and of those, the one that was thinnest before drying failed first.
+fn find_hole(
+  cells: [Units],
+  areas: [SquareMicrometers],
+  breaking: Nanometers,
+  before_drying: [F64],
+) -> Int? {
   proved require cells.size == areas.size
   claim if result is none {
     every cell, units in cells { units >= breaking * areas[cell] }
@@ -212,13 +222,18 @@ fn find_hole(cells: [Units], areas: [SquareMicrometers], breaking: Nanometers) -
 
     if units >= breaking * areas[cell] { continue }
     thickness = thickness_of(units, areas[cell])
-    if hole is none or thickness < thinnest {
+    was_thinner = hole is some(found) and before_drying[cell] < before_drying[found]
+    if hole is none or thickness < thinnest or (thickness == thinnest and was_thinner) {
       hole = cell
       thinnest = thickness
     }
   }
 
   hole
+}
+
+fn thicknesses_of(cells: [Units], areas: [SquareMicrometers]) -> List<F64> {
+  List.filled_by(areas.size, cell => thickness_of(cells[cell], areas[cell]))
 }
 
 // In nanometers. Rounding never takes it across a whole number, so a cell reads as below the

@@ -7,7 +7,7 @@ import ./sphere { Place }
 pub fn uneven(grid: Grid, recipe: Recipe, nanometers: [Int], age: Duration = 0s) -> Bubble {
   even = Bubble(grid, recipe)
   cells = List.filled_by(nanometers.size, cell => Units(even.areas[cell] * nanometers[cell]))
-  hole = find_hole(cells, even.areas, recipe.breaking)
+  hole = find_hole(cells, even.areas, recipe.breaking, nanometers.map(thickness => F64(thickness)))
   Bubble { ..even, film: Film(cells), hole, age }
 }
 
@@ -154,8 +154,9 @@ test "a cell that's one unit short reads as thinner" (nanometers: Nanometers, ar
 }
 
 test "the hole is in the thinnest cell, and not in the one with the least liquid" {
-  expect find_hole([10, 9, 20, 20], [1, 1, 4, 4], 10) == 2
-  expect find_hole([10, 40], [1, 4], 10) is none
+  expect find_hole([10, 9, 20, 20], [1, 1, 4, 4], 10, before_drying: [11, 10, 6, 6]) == 2
+  expect find_hole([0, 0, 0], [1, 4, 1], 10, before_drying: [3, 2, 3]) == 1
+  expect find_hole([10, 40], [1, 4], 10, before_drying: [11, 11]) is none
 }
 
 type FastDrying = F64 where 500 <= it <= 10_000
@@ -168,9 +169,10 @@ test "however fast it dries, the hole is where it fails first" (
 ) {
   grid = Grid(0)
   recipe = Recipe { diameter: 500, thickness: 10_000, syrupiness: 1000, evaporation, breaking }
-  var bubble = uneven(grid, recipe, spare.map(extra => breaking + extra))
+  at_first = spare.map(extra => min(breaking + extra, recipe.thickness))  // Any more would drip.
+  var bubble = uneven(grid, recipe, at_first)
   while not bubble.has_popped() { bubble.step(grid) }
-  expect bubble.hole is some(cell) and spare[cell] == spare.min()
+  expect bubble.hole is some(cell) and at_first[cell] == at_first.min()
   expect bubble.thinnest().cell == bubble.hole  // The chart's last picture looks at this spot.
 }
 
