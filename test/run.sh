@@ -15,5 +15,19 @@ expect_text largest/chart.svg 'breaks below 10 nm'
 "$PROGRAM" smallest --size 1 --thickness 2 --breaking 1 --syrupiness 0.01 --evaporation 0 > out
 expect_text out 'at the very top'
 
+# A second run is refused while the first, which is paused here, is still using the folder.
+"$PROGRAM" shared --detail 4 --interval 2s > out &
+first=$!
+while [ ! -e shared/frame-0001.svg ] && kill -0 $first; do sleep 0.01; done
+kill -STOP $first
+status=0
+"$PROGRAM" shared --detail 0 --thickness 1 > second 2>&1 || status=$?
+kill -CONT $first
+wait $first
+grep -l 'Pop! At' shared/frame-* > pops
+[ "$(cat pops)" = shared/frame-0012.svg ] || { echo "frames of a pop: $(cat pops)"; exit 1; }
+[ $status = 1 ] || { echo "the second run exited with $status"; exit 1; }
+expect_text second 'another run is saving its pictures'
+
 "$PROGRAM" --help > out
 expect_text out usage
