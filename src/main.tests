@@ -1,5 +1,5 @@
 // These tests run the real main on a simulated machine.
-import server/scenarios { read_file, run_command, write_file }
+import server/scenarios { check_concurrent, read_file, run_command, write_file }
 import ./bubble { Bubble }
 import ./drawing { Drawing }
 import ./words
@@ -131,6 +131,15 @@ test "an earlier run's frames don't follow the pop, and other files are kept" wi
     expect run_command(drying).stdout.contains("Saved 2 frames")
     expect read_file("show/frame-0002.svg") is none
     for name in others { expect saved(name) == "mine" }
+  })
+}
+
+test "two runs at once leave the folder as one of them would alone" with scenarios {
+  set_time_limit(120s)
+  with_tool(() => {
+    check_concurrent("show --detail 0 --thickness 8", "show --detail 0 --thickness 9", busy: [
+      "another run",
+    ])
   })
 }
 

@@ -45,6 +45,9 @@ pub fn perform(folder: Path, grid: Grid, recipe: Recipe, schedule: Schedule) -> 
 
   claim before remove_earlier_pictures(_) { save_frame never called and save_chart never called }
 
+  // The folder is locked against other runs before anything in it changes.
+  claim before remove_earlier_pictures(_) { io.lock returned _ }
+
   claim never uses io.save except [save_frame, save_chart]
   claim never uses files except [io.make_folders, remove_earlier_pictures, save_frame, save_chart]
 
