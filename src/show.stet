@@ -14,6 +14,14 @@ pub type Interval = Duration where it > 0s, "must be more than 0s"
 
 pub data Schedule { between_frames: Interval, time_limit: Interval }
 
+pub type FolderInUse {}
+
+pub FolderInUse is Shown {
+  fn text(self) -> LogLine {
+    "another run is saving its pictures in that folder. Wait for it, or choose another folder"
+  }
+}
+
 // Returns a summary for the performer.
 pub fn perform(folder: Path, grid: Grid, recipe: Recipe, schedule: Schedule) -> Text {
   // No frame follows one of a popped bubble.
@@ -46,12 +54,19 @@ pub fn perform(folder: Path, grid: Grid, recipe: Recipe, schedule: Schedule) -> 
   claim before remove_earlier_pictures(_) { save_frame never called and save_chart never called }
 
   // The folder is locked against other runs before anything in it changes.
-  claim before remove_earlier_pictures(_) { io.lock returned _ }
+  claim before remove_earlier_pictures(_) { lock_folder(folder) returned _ }
 
   claim never uses io.save except [save_frame, save_chart]
-  claim never uses files except [io.make_folders, remove_earlier_pictures, save_frame, save_chart]
+  claim never uses files except [
+    io.make_folders,
+    lock_folder,
+    remove_earlier_pictures,
+    save_frame,
+    save_chart,
+  ]
 
   io.make_folders(folder)
+  _lock = lock_folder(folder)
   remove_earlier_pictures(folder)
   cameras = Cameras(grid)
   var bubble = Bubble(grid, recipe), countdown = Countdown(), frames = 0, next_frame = 0s
@@ -70,6 +85,23 @@ pub fn perform(folder: Path, grid: Grid, recipe: Recipe, schedule: Schedule) -> 
 
   save_chart(folder, chart.draw(grid, bubble, countdown))
   summary(grid, bubble, frames)
+}
+
+// Keeps other runs out until the lock is dropped. It's none on a disk that has no locks.
+fn lock_folder(folder: Path) -> io.Lock? {
+  claim if succeeds {
+    io.lock returned _ or io.lock failed io.Error { reason: :unsupported, .. }
+  }
+
+  claim never uses files except [io.lock]
+
+  io.lock("{folder}/", 0s) catch e {
+    match e.reason {
+      :unsupported => return none
+      :busy => fail FolderInUse {}
+      else => fail e
+    }
+  }
 }
 
 // Frames left by a longer-lived bubble would seem to follow this one's pop.

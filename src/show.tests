@@ -27,6 +27,12 @@ test "a power cut brings back no earlier frame to follow the pop" {
   expect not are_runs_mixed()
 }
 
+test "a disk that has no locks can still be used" {
+  Fs.has_flock = false
+  pop_at_once()
+  expect io.list_names("show") == ["chart.svg", "frame-0000.svg"]
+}
+
 test "a run fails if it can't remove an earlier picture, and saves no frame beside it" {
   leave_earlier_run()
   Fs.denied = ["show/{each(earlier_names)}"]
