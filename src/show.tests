@@ -1,3 +1,4 @@
+import crc
 import system { FakeDisk }
 import ./samples { ordinary }
 
@@ -25,6 +26,17 @@ test "a power cut brings back no earlier frame to follow the pop" {
   pop_at_once()
   Disk.restart(each(0..12))
   expect not are_runs_mixed()
+}
+
+fn saved_files() -> List<(Text, u32)> {
+  io.list_names("show").map(name => (name, crc.crc32(0, io.read("show/{name}"))))
+}
+
+test "a finished run's pictures are all there, and whole, after a power cut" {
+  pop_at_once()
+  reported = saved_files()
+  Disk.restart(each(0..12))
+  expect saved_files() == reported
 }
 
 test "a disk that has no locks can still be used" {
