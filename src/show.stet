@@ -151,12 +151,10 @@ fn save_frame(folder: Path, number: Int, cameras: Cameras, grid: Grid, bubble: B
   claim if succeeds { io.save returned _ }
   claim never uses files except [io.save]
 
-  io.save(path_in(folder, frame_name(number)), cameras.draw(grid, bubble), durable: false)
+  io.save(path_in(folder, frame_name(number)), cameras.draw(grid, bubble))
 }
 
-fn save_chart(folder: Path, source: Str) {
-  io.save(path_in(folder, chart_name), source, durable: false)
-}
+fn save_chart(folder: Path, source: Str) { io.save(path_in(folder, chart_name), source) }
 
 fn summary(grid: Grid, bubble: Bubble, frames: Int) -> Text {
   when = "{words.seconds(bubble.age)} (step {bubble.steps})"
