@@ -134,6 +134,20 @@ test "an earlier run's frames don't follow the pop, and other files are kept" wi
   })
 }
 
+test "the performer's own file is kept, even if it's named like a frame" with scenarios {
+  with_tool(() => {
+    expect run_command(drying).exit_code == 0
+    earlier_pop = saved("frame-0001.svg")
+    title_card = "<svg xmlns='http://www.w3.org/2000/svg'><text y='20'>The End</text></svg>"
+    write_file("show/frame-0100.svg", title_card)
+
+    ran = run_command("show --detail 1 --thickness 9")
+    expect read_file("show/frame-0100.svg") == title_card
+    expect ran.exit_code == 1 and ran.stderr.contains("frame-0100.svg is in the way")
+    expect read_file("show/frame-0001.svg") == earlier_pop
+  })
+}
+
 test "two runs at once leave the folder as one of them would alone" with scenarios {
   set_time_limit(120s)
   with_tool(() => {
