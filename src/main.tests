@@ -143,7 +143,7 @@ test "the performer's own file is kept, even if it's named like a frame" with sc
 
     ran = run_command("show --detail 1 --thickness 9")
     expect read_file("show/frame-0100.svg") == title_card
-    expect ran.exit_code == 1 and ran.stderr.contains("frame-0100.svg is in the way")
+    expect ran.exit_code == 1 and ran.stderr.contains(`"frame-0100.svg" is in the way`)
     expect read_file("show/frame-0001.svg") == earlier_pop
   })
 }

@@ -6,6 +6,7 @@ import ./countdown { Countdown }
 import ./frame { Cameras }
 import ./grid { Grid }
 import ./recipe { Recipe }
+import ./svg
 import ./words
 
 const chart_name = "chart.svg"
@@ -14,11 +15,16 @@ pub type Interval = Duration where it > 0s, "must be more than 0s"
 
 pub data Schedule { between_frames: Interval, time_limit: Interval }
 
-pub type FolderInUse {}
+pub type Refusal = folder_in_use | file_in_the_way(name: Text)
 
-pub FolderInUse is Shown {
+pub Refusal is Shown {
   fn text(self) -> LogLine {
-    "another run is saving its pictures in that folder. Wait for it, or choose another folder"
+    match self {
+      :folder_in_use =>
+        "another run is saving its pictures in that folder. Wait for it, or choose another"
+      :file_in_the_way(name) =>
+        "{name} is in the way, and isn't from an earlier run. Move it, or choose another folder"
+    }
   }
 }
 
@@ -56,7 +62,7 @@ pub fn perform(folder: Path, grid: Grid, recipe: Recipe, schedule: Schedule) -> 
   // The folder is locked against other runs before anything in it changes.
   claim before remove_earlier_pictures(_) { lock_folder(folder) returned _ }
 
-  claim never uses io.save except [save_frame, save_chart]
+  claim never uses io.save_new except [save_frame, save_chart]
   claim never uses files except [
     io.make_folders,
     lock_folder,
@@ -98,7 +104,7 @@ fn lock_folder(folder: Path) -> io.Lock? {
   io.lock("{folder}/", 0s) catch e {
     match e.reason {
       :unsupported => return none
-      :busy => fail FolderInUse {}
+      :busy => fail Refusal.folder_in_use
       else => fail e
     }
   }
@@ -115,15 +121,23 @@ fn remove_earlier_pictures(folder: Path) {
     }
   }
 
-  claim never uses files except [io.list_names, io.remove, io.sync]
+  // A name isn't enough, since the performer or another program may have used it too.
+  claim before io.remove(path, _) { is_our_picture(path) returned true }
 
-  for name in io.list_names(folder) {
-    if name == chart_name or is_frame_name(name) {
-      io.remove(path_in(folder, name), durable: false)
-    }
+  claim never uses files except [files.read, io.remove, io.sync]
+
+  names = io.list_names(folder).filter(name => name == chart_name or is_frame_name(name))
+  for name in names {
+    if not is_our_picture(path_in(folder, name)) { fail Refusal.file_in_the_way(name) }
   }
 
+  for name in names { io.remove(path_in(folder, name), durable: false) }
   io.sync(folder)  // Otherwise a power cut could undo the removals, and yet keep the new frames.
+}
+
+fn is_our_picture(path: Path) -> Bool {
+  if io.stat_no_follow(path)?.kind != :file { return false }
+  io.open(path).read_exact(0, svg.opening_size) is some(opening) and svg.is_our_opening(opening)
 }
 
 // Earlier versions put no x before a long number, and their frames have to go too.
@@ -144,17 +158,17 @@ fn path_in(folder: Path, name: Str) -> Path { "{folder}/{name}" }
 
 fn save_frame(folder: Path, number: Int, cameras: Cameras, grid: Grid, bubble: Bubble) {
   // It saves just this bubble's picture, under this number's name.
-  claim before io.save(path, contents, _) {
+  claim before io.save_new(path, contents, _) {
     path == path_in(folder, frame_name(number)) and contents == cameras.draw(grid, bubble).bytes
   }
 
-  claim if succeeds { io.save returned _ }
-  claim never uses files except [io.save]
+  claim if succeeds { io.save_new returned _ }
+  claim never uses files except [io.save_new]
 
-  io.save(path_in(folder, frame_name(number)), cameras.draw(grid, bubble))
+  io.save_new(path_in(folder, frame_name(number)), cameras.draw(grid, bubble))
 }
 
-fn save_chart(folder: Path, source: Str) { io.save(path_in(folder, chart_name), source) }
+fn save_chart(folder: Path, source: Str) { io.save_new(path_in(folder, chart_name), source) }
 
 fn summary(grid: Grid, bubble: Bubble, frames: Int) -> Text {
   when = "{words.seconds(bubble.age)} (step {bubble.steps})"

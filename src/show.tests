@@ -1,15 +1,24 @@
 import crc
+import file_details
 import system { FakeDisk }
 import ./samples { ordinary }
 
 const every_step = Schedule { between_frames: 1us, time_limit: 1m }
 const earlier_names: List<Text> = ["chart.svg", "frame-0001.svg", "frame-x10000.svg"]
 
+// It's written out, so that a change of style can't disown the pictures that people already have.
+const earlier_picture = """
+  <svg xmlns='http://www.w3.org/2000/svg' viewBox='0 0 1200 850' font-family='sans-serif'>
+  <rect width='1200' height='850' fill='#131926'/>
+  <text x='100' y='58' font-size='32' fill='#f2f4f8' text-anchor='start'>1.00 s</text>
+  </svg>
+  """
+
 with Fs, Disk, FileInfo, FileControl = FakeDisk.new()
 
 fn leave_earlier_run() {
   io.make_folders("show")
-  for name in earlier_names { io.save("show/{name}", "earlier") }
+  for name in earlier_names { io.save("show/{name}", earlier_picture) }
 }
 
 fn pop_at_once() {
@@ -18,7 +27,9 @@ fn pop_at_once() {
 
 fn are_runs_mixed() -> Bool {
   io.exists("show/frame-0000.svg")
-    and earlier_names.any(name => io.exists("show/{name}") and io.read("show/{name}") == "earlier")
+    and earlier_names.any(
+      name => io.exists("show/{name}") and io.read_text("show/{name}") == earlier_picture
+    )
 }
 
 test "a power cut brings back no earlier frame to follow the pop" {
@@ -50,15 +61,34 @@ test "no run removes or changes a file that it didn't draw" (number: u16, words:
   expect io.exists("show/{name}") and io.read_text("show/{name}") == mine
 }
 
-test "a disk that has no locks can still be used" {
+test "a folder or a link with a picture's name is kept" {
+  leave_earlier_run()
+  if each(true, false) {
+    io.make_folders("show/frame-0002.svg")
+  } else {
+    file_details.make_symlink("frame-0001.svg", "show/frame-0002.svg")
+  }
+
+  expect pop_at_once() fails Refusal.file_in_the_way("frame-0002.svg")
+  expect io.list_names("show").size == earlier_names.size + 1
+}
+
+test "a disk that has no locks, links or careful renames can still be used" {
   Fs.has_flock = false
+  Fs.supports_links = false
+  Fs.supports_new_renames = false
   pop_at_once()
   expect io.list_names("show") == ["chart.svg", "frame-0000.svg"]
 }
 
 test "a run fails if it can't remove an earlier picture, and saves no frame beside it" {
   leave_earlier_run()
-  Fs.denied = ["show/{each(earlier_names)}"]
+  if each(true, false) {
+    Fs.denied = ["show/{each(earlier_names)}"]
+  } else {
+    Fs.remove.answer_next(:failed(:denied))  // It can be read, but not removed.
+  }
+
   expect pop_at_once() fails io.Error { reason: :denied, .. }
   expect not io.exists("show/frame-0000.svg")
 }

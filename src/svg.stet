@@ -2,6 +2,9 @@
 import markup
 import ./picture { Picture }
 
+// The bytes that it takes to know a page. The backdrop is within them, and any picture has more.
+pub const opening_size = 200
+
 pub table Ink | code: Str {
   bright      | "#f2f4f8"
   quiet       | "#9aa5b8"
@@ -52,6 +55,11 @@ pub fn Page.source(self) -> Text {
     {@body}</svg>
 
     """
+}
+
+// Whether a file's first bytes are those of a page in this style, which its backdrop gives away.
+pub fn is_our_opening(opening: [u8]) -> Bool {
+  opening.starts_with("<svg ") and opening.contains("fill='{Ink.backdrop.code}'/>")
 }
 
 test "a label's words can't become markup" {
