@@ -168,7 +168,17 @@ fn save_frame(folder: Path, number: Int, cameras: Cameras, grid: Grid, bubble: B
   io.save_new(path_in(folder, frame_name(number)), cameras.draw(grid, bubble))
 }
 
-fn save_chart(folder: Path, source: Str) { io.save_new(path_in(folder, chart_name), source) }
+fn save_chart(folder: Path, source: Str) {
+  // It saves just the chart, so it can't add a frame after the pop or remove anything.
+  claim before io.save_new(path, contents, _) {
+    path == path_in(folder, chart_name) and contents == source.bytes
+  }
+
+  claim if succeeds { io.save_new returned _ }
+  claim never uses files except [io.save_new]
+
+  io.save_new(path_in(folder, chart_name), source)
+}
 
 fn summary(grid: Grid, bubble: Bubble, frames: Int) -> Text {
   when = "{words.seconds(bubble.age)} (step {bubble.steps})"
