@@ -4,6 +4,9 @@
 - Does "both the front and back of the film" mean the film's two surfaces? It's read that way here, since their reflections are what interfere. The bubble's far wall isn't mixed in, because the colors would then no longer match the chart.
 - Is the step of the pop itself drawn? Here it's the last frame, with the place of failure ringed.
 - The spec gives no units for syrupiness or puffs, and no measurements. The rates of draining and stirring are chosen to look like a real bubble, so the seconds are only illustrative.
+- Should the countdown warn that colors repeat? It times only the magenta at 410 nm and the blue at 245 nm, but a thicker film has those colors too. The default bubble's thinnest spot is first magenta with 21 s left and blue with 19 s left, where the chart says 18 s and 13 s. The alternative is a caption such as "the last magenta".
+- Should the scale under a frame say that it's for the bubble's middle? The big view sees the top at a slant, where a color means a film about 30% thicker than that scale says. Only the chart shows this.
+- Should puffs at the same moment have a limit on their total strength? They add up, and faster stirring takes more steps. A hundred of strength 10 in one place are accepted, and take many minutes, with nothing printed meanwhile.
 
 ## Rules that always hold
 1. Liquid is counted in whole units, and leaves only by evaporating or dripping. None appears from nowhere.
@@ -12,6 +15,7 @@
 4. No frame follows the pop.
 5. The place that's marked is where the film really failed.
 6. A color on the bubble means the same thickness as it does on the chart.
+7. A run never removes or replaces a file that the program didn't draw.
 
 ## Other rules
 - A run first removes the frames and the chart of an earlier run in the same folder, and nothing else. It knows them by their names and their first lines, so one that was only retouched by hand goes too. Anything else with such a name, even a link, is kept, and the run is refused.

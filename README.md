@@ -32,7 +32,7 @@ The command also prints when and where the bubble popped, and where its liquid w
 
 A puff lands at a latitude (90 is the top) and a longitude (0 faces you, and 90 is on your right). Heading 0 blows upward, and 90 to the right. Strength runs from 0 to 10.
 
-It exits with 2 for a wrong setting, and with 1 if the pictures can't be saved.
+It exits with 2 for a wrong setting, and with 1 if the pictures can't be saved. That includes a folder that another run is using, or that has a file of your own with a picture's name.
 
 The colors come from the physics of daylight reflected by the film's two surfaces. The flow is a teaching model, so its seconds aren't a forecast for a real mix.
 
@@ -40,9 +40,9 @@ The colors come from the physics of daylight reflected by the film's two surface
 
 Proved, and where each proof stops:
 - **The liquid.** The film starts at the chosen thickness. What's in it, plus what has evaporated and dripped, is always exactly what it began with, and what has left never comes back. Moving liquid changes only the two cells concerned, and drying or dripping only the one. Only the lower half drips. How much moves and dries, and how much the underside can hold, is only tested.
-- **The pop.** The bubble has popped exactly when some cell is below the breaking thickness, and it takes no step after that. Its hole is in such a cell, and no other failed cell's thickness, worked out in floating point, is less. The rounding of that is only tested. So is that the ring and the words are put on that cell, with a hole in each cell of a coarse grid.
+- **The pop.** The bubble has popped exactly when some cell is below the breaking thickness, and it takes no step after that. Its hole is in such a cell, and no other failed cell's thickness, worked out in floating point, is less. The rounding of that is only tested, and so is the choice among cells that dry up in the same step. Putting the ring and the words on that cell is only tested too, with a hole in each cell of a coarse grid.
 - **The frames.** They're numbered 0, 1, 2 and so on, a higher number shows a later step, and none is saved after one of a popped bubble. If a run finishes, its last frame is of the pop, unless the time limit came first. That the files' names sort as their numbers do, which steps get a frame, and that a run does finish are only tested.
-- **The folder.** A run removes only the chart and the files that it takes for frames, and only before it saves a picture. Knowing a frame by its name is only tested, and so is that all of an earlier run's are gone, even after a power cut.
+- **The folder.** A run locks the folder, if the disk has locks, before it removes or saves a picture. It removes only files that it has taken for an earlier run's pictures, and only before it saves one. Its saves are of the kind that refuses to replace a file. Knowing a picture by its name and first lines is only tested. So is that the lock lasts to the end, that all of an earlier run's pictures are gone, and that a power cut neither brings them back nor loses the new ones.
 - **The colors.** The function that paints both the chart and the bubble gives each pixel of film its color by the one color calculation, and leaves the rest clear. That each pixel is given the right thickness and angle, and that the numbers and markers stand at the right colors, is only tested, by reading the pictures back.
 - **The countdown.** Its colors come from thickest to thinnest, and none twice. Each holds the time, the thinnest spot and the film of one moment, when that spot's thickness was in the color's range. Finding that spot, catching each color's first moment, and the pictures and captions are only tested.
 
