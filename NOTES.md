@@ -20,7 +20,7 @@
 ## Other rules
 - A run first removes the frames and the chart of an earlier run in the same folder, and nothing else. It knows them by their names and their first lines, so one that was only retouched by hand goes too. Anything else with such a name, even a link, is kept, and the run is refused.
 - A run is refused, and changes nothing, while another is using its folder. On a disk that has no locks it can't tell, and goes ahead.
-- Each picture is on the disk before the next is begun. A run that's killed, or loses power, leaves its first frames, each whole, and no chart until they're all there.
+- Each picture is on the disk before the next is begun. A run that's killed while it draws, or loses power, leaves its first frames, each whole, and no chart until they're all there.
 - Frames' names sort in the order of the frames, so the pop is listed last. A number gets an x for each digit past the fourth: frame-9999.svg is followed by frame-x10000.svg.
 - A step lasts 20 ms, or less while the film moves fast. A frame, or the time limit, falls on the first step at or after its time, and a step is drawn at most once.
 - A film exactly at the breaking thickness holds. One that starts below it pops at step 0, with one frame.

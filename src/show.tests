@@ -50,15 +50,21 @@ test "a finished run's pictures are all there, and whole, after a power cut" {
   expect saved_files() == reported
 }
 
-// On a disk that ignores case, as a Mac's does, Chart.svg is the same file as chart.svg.
 test "no run removes or changes a file that it didn't draw" (number: u16, words: Text) {
-  Fs.ignores_case = true
-  name: Text = each("chart.svg", "Chart.svg", "frame-0000.svg", frame_name(number))
+  name: Text = each("chart.svg", "frame-0000.svg", frame_name(number))
   mine: Text = each(words, "<svg xmlns='http://www.w3.org/2000/svg'>{words.repeat(50)}</svg>")
   io.make_folders("show")
   io.save("show/{name}", mine)
   pop_at_once() catch _ {}
   expect io.exists("show/{name}") and io.read_text("show/{name}") == mine
+}
+
+test "on a disk that ignores case, as a Mac's does, chart.svg doesn't replace Chart.svg" {
+  Fs.ignores_case = true
+  io.make_folders("show")
+  io.save("show/Chart.svg", "mine")
+  expect pop_at_once() fails io.Error { reason: :exists, .. }
+  expect io.read_text("show/Chart.svg") == "mine"
 }
 
 test "a folder or a link with a picture's name is kept" {
