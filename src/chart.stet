@@ -11,12 +11,12 @@ import ./words
 
 const band_top = 150
 const band_height = 200
-const row_middle = 600
+const row_middle = 624
 const small_radius = 75
 const spacing = 170
 
 pub fn draw(grid: Grid, bubble: Bubble, countdown: Countdown) -> Text {
-  var page = Page(1200, 790)
+  var page = Page(1200, 814)
   page.label(scale.left, 58, "How thick is the film?", size: 32, ink: :bright)
   page.label(
     scale.left,
@@ -52,6 +52,7 @@ fn draw_countdown(edit page: Page, grid: Grid, bubble: Bubble, countdown: Countd
   page.label(scale.left, 462, title, size: 32, ink: :bright)
   advice = "Watch the thinnest spot, usually near the top. Each picture looks straight at it."
   page.label(scale.left, 492, advice, size: 17)
+  if advice_on_order(countdown) is some(line) { page.label(scale.left, 516, line, size: 17) }
 
   var x = scale.left + small_radius
   for seen in countdown.sightings {
@@ -70,6 +71,29 @@ fn draw_countdown(edit page: Page, grid: Grid, bubble: Bubble, countdown: Countd
   view_of(grid, spot).draw(edit page, x, row_middle, bubble.thicknesses(), bubble.hole_center(grid))
   (ending, ink) = if bubble.has_popped() { ("Pop!", Ink.alarm) } else { ("Whole", Ink.bright) }
   caption(edit page, x, ending, spot, "at {words.seconds(bubble.age)}", ink)
+}
+
+// A thicker film has the countdown's colors too, so one color alone doesn't tell the time left.
+fn advice_on_order(countdown: Countdown) -> Str? {
+  // There's a line just when there are colors, and it names a start just when one is magenta.
+  claim (result is none) == countdown.sightings.is_empty()
+  claim if result is some(line) {
+    line.starts_with("Colors repeat")
+      and line.contains("Start at the bright magenta")
+        == countdown.sightings.any(seen => seen.warning == :magenta)
+  }
+
+  // Nobody is told to start anywhere but at the countdown's first picture.
+  claim if result is some(line) and line.contains("Start") {
+    line.contains("magenta") and countdown.sightings.first()?.warning == :magenta
+  }
+
+  if countdown.sightings.is_empty() { return none }
+  if countdown.sightings.any(seen => seen.warning == :magenta) {
+    "Colors repeat, so go by their order. Start at the bright magenta that comes straight after a deep blue."
+  } else {
+    "Colors repeat, so go by their order."
+  }
 }
 
 // The roll keeps the picture from spinning around as the spot wanders across the top.

@@ -1,7 +1,7 @@
 import ./bubble { spotted }
 import ./drawing { Drawing }
 import ./optics { Patch }
-import ./samples { ordinary }
+import ./samples { colors_repeat, ordinary, start_at_magenta }
 
 fn new_bubbles_chart() -> Drawing {
   grid = Grid(0)
@@ -92,4 +92,37 @@ test "each countdown picture looks at the thinnest spot as it was then" {
   }
 
   expect seen.hole_rings == if ending == "Pop!" { [seen.images[6].middle()] } else { [] }
+}
+
+test "any countdown with colors says that they repeat, and starts at magenta only if it's shown" {
+  grid = Grid(0)
+  var countdown = Countdown(), titles = List<Text>()
+  for warning in Warning.all {
+    if each(false, true) {
+      countdown.watch(spotted(grid, ordinary, 0, warning.thickest.to_int_clamped(), elsewhere: 800))
+      titles.push(warning.title)
+    }
+  }
+
+  (ending, nanometers) = each(("Pop!", 14), ("Whole", 20))
+  seen = Drawing(draw(grid, spotted(grid, ordinary, 0, nanometers, elsewhere: 800), countdown))
+  expect seen.labels.filter(label => label.y == seen.label(ending).y).map(label => label.words)
+    == titles + [ending]
+
+  advice =
+    seen.label("Watch the thinnest spot, usually near the top. Each picture looks straight at it.")
+  below = seen.labels.filter(label => advice.y < label.y < seen.images[1].top)
+  expected: List<Text> = if titles.has("Magenta") {
+    ["{colors_repeat} {start_at_magenta}"]
+  } else if titles.is_empty() {
+    []
+  } else {
+    [colors_repeat]
+  }
+
+  expect below.map(line => line.words) == expected
+  for line in below {
+    expect (line.x, line.size) == (advice.x, advice.size)
+    seen.expect_clear(line)
+  }
 }

@@ -6,10 +6,14 @@ import ./svg { Ink }
 
 // `rows` is PNG's layout: each row has a filter byte, and then four bytes for each pixel.
 pub data Image { left: Int, top: Int, width: Int, height: Int, rows: List<u8> }
-pub data Label { x: Int, y: Int, words: Text }
+pub data Label { x: Int, y: Int, size: Int, words: Text, area: Area }
 pub data Upright { x: Int, stroke: Text }
+pub data Area { left: Int, top: Int, right: Int, bottom: Int }
 
 pub data Drawing {
+  width: Int,
+  height: Int,
+  areas: List<Area> = [],  // One for each thing that's drawn on the backdrop.
   images: List<Image> = [],
   labels: List<Label> = [],
   uprights: List<Upright> = [],
@@ -17,13 +21,17 @@ pub data Drawing {
 }
 
 pub fn Drawing.new(source: Str) -> Drawing {
-  var drawing = Drawing {}
+  [width, height] = between(source, "viewBox='0 0 ", '\'').words().filter_map(word => word.to_int())
+    else panic("the page has no size")
+  var drawing = Drawing { width, height }
   for tag in source.lines() {
+    area = area_of(tag) else continue
+    drawing.areas.push(area)
     if tag.starts_with("<image") {
       drawing.images.push(image_in(tag))
     } else if tag.starts_with("<text") {
-      words = between(tag, ">", '<')
-      drawing.labels.push(Label { x: number(tag, "x"), y: number(tag, "y"), words })
+      (size, words) = (number(tag, "font-size"), between(tag, ">", '<'))
+      drawing.labels.push(Label { x: number(tag, "x"), y: number(tag, "y"), size, words, area })
     } else if tag.starts_with("<line") and number(tag, "x1") == number(tag, "x2") {
       drawing.uprights.push(Upright { x: number(tag, "x1"), stroke: attribute(tag, "stroke") })
     } else if tag.starts_with("<circle") {
@@ -33,8 +41,6 @@ pub fn Drawing.new(source: Str) -> Drawing {
     }
   }
 
-  [width, height] = between(source, "viewBox='0 0 ", '\'').words().filter_map(word => word.to_int())
-    else panic("the page has no size")
   for image in drawing.images {
     expect 0 <= image.left <= width - image.width and 0 <= image.top <= height - image.height
   }
@@ -44,6 +50,13 @@ pub fn Drawing.new(source: Str) -> Drawing {
 
 pub fn Drawing.label(self, words: Str) -> read Label {
   @labels.first_where(label => label.words == words) else panic("no label says {words}")
+}
+
+// The label has to be whole on the page, and touch nothing but itself.
+pub fn Drawing.expect_clear(self, label: Label) {
+  area = label.area
+  expect 0 < area.left and area.right < @width and 0 < area.top and area.bottom < @height
+  expect @areas.filter(other => other.touches(area)) == [area]
 }
 
 // The thicknesses that are printed under the scale, and where each stands.
@@ -76,6 +89,51 @@ pub fn Image.shows(self, x: Int, y: Int, patch: Patch) -> Bool {
   }
 
   false
+}
+
+fn Area.touches(self, other: Area) -> Bool {
+  @left <= other.right and other.left <= @right and @top <= other.bottom and other.top <= @bottom
+}
+
+// A box around all that a tag draws. It's none for the page itself and its backdrop.
+fn area_of(tag: Str) -> Area? {
+  match tag.cut(' ').0 {
+    "<svg" | "<rect" | "</svg>" => none
+    "<text" => area_of_words(tag)
+    "<image" => {
+      (left, top) = (number(tag, "x"), number(tag, "y"))
+      Area { left, top, right: left + number(tag, "width"), bottom: top + number(tag, "height") }
+    }
+    "<line" => {
+      from = (number(tag, "x1"), number(tag, "y1"))
+      to = (number(tag, "x2"), number(tag, "y2"))
+      area_around(from, to, number(tag, "stroke-width"))
+    }
+    "<circle" => {
+      middle = (number(tag, "cx"), number(tag, "cy"))
+      area_around(middle, middle, number(tag, "r") + number(tag, "stroke-width"))
+    }
+    else => panic("a tag is of an unknown kind")
+  }
+}
+
+// The viewer chooses the font. DejaVu Sans is a wide one, and this is roomier than its sentences.
+fn area_of_words(tag: Str) -> Area {
+  (x, y, size) = (number(tag, "x"), number(tag, "y"), number(tag, "font-size"))
+  width = between(tag, ">", '<').char_count() * size * 6 / 10
+  left = match attribute(tag, "text-anchor") {
+    "start" => x
+    "middle" => x - width / 2
+    "end" => x - width
+    else => panic("a label has an unknown anchor")
+  }
+
+  Area { left, top: y - size, right: left + width, bottom: y + size / 3 }
+}
+
+fn area_around(a: (Int, Int), b: (Int, Int), margin: Int) -> Area {
+  (left, top) = (min(a.0, b.0) - margin, min(a.1, b.1) - margin)
+  Area { left, top, right: max(a.0, b.0) + margin, bottom: max(a.1, b.1) + margin }
 }
 
 // test/pictures.py checks the PNG's own structure, with Python's zlib.

@@ -7,3 +7,7 @@ pub const ordinary = Recipe {
   evaporation: 6,
   breaking: 15,
 }
+
+// The owner's words for the pictures.
+pub const colors_repeat = "Colors repeat, so go by their order."
+pub const start_at_magenta = "Start at the bright magenta that comes straight after a deep blue."
