@@ -24,7 +24,7 @@ pub fn Cameras.new(grid: Grid) -> Cameras {
 pub fn Cameras.draw(self, grid: Grid, bubble: Bubble) -> Text {
   thicknesses = bubble.thicknesses()
   hole = bubble.hole_center(grid)
-  var page = Page(1200, 850)
+  var page = Page(1200, 878)
 
   age = words.seconds(bubble.age)
   if hole is some(point) {
@@ -44,6 +44,16 @@ pub fn Cameras.draw(self, grid: Grid, bubble: Bubble) -> Text {
 
   scale.draw(edit page, scale_top, List.filled(scale_height, 1.0), bubble.recipe.breaking)
   point_at_thinnest(edit page, bubble.thinnest().nanometers)
+
+  // This needs a row of its own, since the scale's labels can stand anywhere along it.
+  page.label(
+    scale.left,
+    scale_top + scale_height + 70,
+    "This scale is for the middle of each view. Toward the rim, the same color means a "
+      + "thicker film.",
+    size: 17,
+  )
+
   page.source()
 }
 

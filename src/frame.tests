@@ -4,7 +4,7 @@ import ./countdown { Countdown }
 import ./drawing { Drawing, Image }
 import ./optics { Patch }
 import ./recipe { Recipe }
-import ./samples { ordinary }
+import ./samples { about_the_scale, ordinary }
 
 fn darkest_pixel(image: Image) -> (Int, Int) {
   var darkest = (0, 0), least = Int.max_value()
@@ -92,6 +92,20 @@ test "the marker and the breaking line stand at their numbers on the scale" {
   expect seen.label("thinnest spot: {thinnest} nm").x == seen.label("{thinnest}").x
   expect seen.lines_in(:alarm) == [seen.label("{breaking}").x]
   expect seen.label("breaks below {breaking} nm").x == seen.label("{breaking}").x
+}
+
+// These thicknesses are at the scale's left end, in its middle and past its right end.
+test "popped or whole, a frame says what its scale is for, clear of the labels that move" {
+  (thinnest, breaking) = (each(0, 750, 10_000), each(1, 750, 10_000))
+  grid = Grid(0)
+  bubble = spotted(grid, Recipe { ..ordinary, breaking }, 7, thinnest, elsewhere: 10_000)
+  seen = Drawing(Cameras(grid).draw(grid, bubble))
+  line = seen.label(about_the_scale)
+  seen.expect_clear(line)
+
+  number = seen.label("0")
+  expect line.size >= number.size
+  expect line.x == number.x and 0 < line.y - number.y <= 3 * line.size
 }
 
 test "each view of an even film has its thickness's colors, from the middle to the rim" {

@@ -11,3 +11,6 @@ pub const ordinary = Recipe {
 // The owner's words for the pictures.
 pub const colors_repeat = "Colors repeat, so go by their order."
 pub const start_at_magenta = "Start at the bright magenta that comes straight after a deep blue."
+
+pub const about_the_scale =
+  "This scale is for the middle of each view. Toward the rim, the same color means a thicker film."
