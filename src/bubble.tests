@@ -107,6 +107,13 @@ test "a puff is blown once, wherever in its step it falls" {
   expect later == on_the_tick and later != aged(ordinary, 200ms).film.cells
 }
 
+test "each of several full puffs at one moment adds to the stirring" {
+  count = each(2, 3, 100)
+  more = aged(Recipe { ..ordinary, puffs: List.filled(count, gust(0s)) }, 200ms)
+  fewer = aged(Recipe { ..ordinary, puffs: List.filled(count - 1, gust(0s)) }, 200ms)
+  expect more.film.cells != fewer.film.cells
+}
+
 test "steps that are cut short still move on, and stop at every 20 ms" {
   grid = Grid(3)
   var bubble = Bubble(grid, Recipe { ..ordinary, puffs: List.filled(10, gust(0s)) })

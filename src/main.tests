@@ -2,6 +2,7 @@
 import server/scenarios { check_concurrent, read_file, run_command, write_file }
 import ./bubble { Bubble }
 import ./drawing { Drawing }
+import ./samples { about_the_scale, colors_repeat, start_at_magenta }
 import ./words
 
 fn with_tool(scene: fn()) {
@@ -221,5 +222,144 @@ test "a folder that can't be made is reported" with scenarios {
     ran = run_command("notes.txt --detail 1")
     expect ran.exit_code == 1 and ran.stdout == ""
     expect ran.stderr.starts_with("bubble: \"notes.txt\": ")
+  })
+}
+
+// Checks what a run prints, what its chart says of repeating colors, and each frame's line about
+// its scale.
+fn expect_show(command: Str, frames: Int, on_colors: List<Text>, summary: Str) {
+  ran = run_command(command)
+  expect ran.exit_code == 0 and ran.stdout == "{summary}\n"
+
+  chart = Drawing(saved("chart.svg"))
+  lines = chart.labels.filter(label => label.words.contains("repeat"))
+  expect lines.map(line => line.words) == on_colors
+  for line in lines { chart.expect_clear(line) }
+
+  for number in 0..frames {
+    frame = Drawing(saved("frame-{number.zero_pad(4)}.svg"))
+    frame.expect_clear(frame.label(about_the_scale))
+  }
+}
+
+test "a bubble that pops after magenta has the whole advice on colors" with scenarios {
+  with_tool(() => {
+    command = "show --detail 2 --interval 9s"
+    summary = """
+      Popped after 25.10 s (step 1255), at the very top.
+      Saved 4 frames and chart.svg. The last is frame-0003.svg.
+      Liquid, in attoliters:
+        at the start      21,577,235,043,000
+        evaporated         6,189,583,995,156
+        dripped              164,193,243,737
+        in the film       15,223,457,804,107
+      """
+    expect_show(
+      command,
+      frames: 4,
+      on_colors: ["{colors_repeat} {start_at_magenta}"],
+      summary: summary,
+    )
+  })
+}
+
+test "a bubble that's still whole after magenta has the whole advice too" with scenarios {
+  with_tool(() => {
+    command = "show --detail 2 --still --time-limit 6s --interval 3s"
+    summary = """
+      Still whole after 6.00 s (step 300). Raise --time-limit to follow it further.
+      Saved 3 frames and chart.svg. The last is frame-0002.svg.
+      Liquid, in attoliters:
+        at the start      21,577,235,043,000
+        evaporated         1,479,581,831,520
+        dripped                            0
+        in the film       20,097,653,211,480
+      """
+    expect_show(
+      command,
+      frames: 3,
+      on_colors: ["{colors_repeat} {start_at_magenta}"],
+      summary: summary,
+    )
+  })
+}
+
+test "a film that starts thinner than magenta isn't said to start there" with scenarios {
+  with_tool(() => {
+    command = "show --detail 4 --still --thickness 300 --interval 10s"
+    summary = """
+      Popped after 14.44 s (step 722), at the very top.
+      Saved 3 frames and chart.svg. The last is frame-0002.svg.
+      Liquid, in attoliters:
+        at the start       9,413,515,476,000
+        evaporated         3,624,831,025,902
+        dripped                            0
+        in the film        5,788,684,450,098
+      """
+    expect_show(command, frames: 3, on_colors: [colors_repeat], summary: summary)
+  })
+}
+
+test "a film that pops at once, at the scale's left end, has no advice on colors" with scenarios {
+  with_tool(() => {
+    command = "show --detail 0 --size 2 --thickness 9"
+    summary = """
+      Popped after 0.00 s (step 0), at the very top.
+      Saved 1 frame and chart.svg. The last is frame-0000.svg.
+      Liquid, in attoliters:
+        at the start           8,617,087,260
+        evaporated                         0
+        dripped                            0
+        in the film            8,617,087,260
+      """
+    expect_show(command, frames: 1, on_colors: [], summary: summary)
+  })
+}
+
+test "a film that stays past the scale's right end has no advice on colors" with scenarios {
+  with_tool(() => {
+    command = "show --detail 0 --size 2 --thickness 3500 --still --time-limit 1s"
+    summary = """
+      Still whole after 1.00 s (step 50). Raise --time-limit to follow it further.
+      Saved 2 frames and chart.svg. The last is frame-0001.svg.
+      Liquid, in attoliters:
+        at the start       3,351,089,490,000
+        evaporated             7,659,633,120
+        dripped              172,206,845,330
+        in the film        3,171,223,011,550
+      """
+    expect_show(command, frames: 2, on_colors: [], summary: summary)
+  })
+}
+
+test "a film that pops in the scale's middle has no advice on colors" with scenarios {
+  with_tool(() => {
+    command = "show --detail 4 --still --thickness 800 --breaking 750"
+    summary = """
+      Popped after 0.60 s (step 30), at the very top.
+      Saved 2 frames and chart.svg. The last is frame-0001.svg.
+      Liquid, in attoliters:
+        at the start      25,102,707,936,000
+        evaporated           150,616,247,592
+        dripped                            0
+        in the film       24,952,091,688,408
+      """
+    expect_show(command, frames: 2, on_colors: [], summary: summary)
+  })
+}
+
+test "puffs at the same moment may add up past the strength of one" with scenarios {
+  with_tool(() => {
+    command = "show --detail 2" + " --puff 1,0,0,90,10".repeat(3) + " --time-limit 2s"
+    summary = """
+      Still whole after 2.00 s (step 100). Raise --time-limit to follow it further.
+      Saved 3 frames and chart.svg. The last is frame-0002.svg.
+      Liquid, in attoliters:
+        at the start      21,577,235,043,000
+        evaporated           493,193,943,840
+        dripped                            0
+        in the film       21,084,041,099,160
+      """
+    expect_show(command, frames: 3, on_colors: [], summary: summary)
   })
 }
