@@ -12,7 +12,7 @@
 9. Whatever the settings, the chart's line about repeating colors and each frame's line about its scale are whole on the page, and touch no other words and no picture.
 
 ## Other rules
-- A run first removes the frames and the chart of an earlier run in the same folder, and nothing else. It knows them by their names and their first lines, so one that was only retouched by hand goes too. Anything else with such a name, even a link, is kept, and the run is refused.
+- A run first removes the frames and the chart of an earlier run in the same folder, and nothing else. It knows them by their names and their first lines. Anything else with such a name, even a link, is kept, and the run is refused.
 - A run is refused, and changes nothing, while another is using its folder. On a disk that has no locks it can't tell, and goes ahead.
 - Each picture is on the disk before the next is begun. A run that's killed while it draws, or loses power, leaves its first frames, each whole, and no chart until they're all there.
 - Frames' names sort in the order of the frames, so the pop is listed last. A number gets an x for each digit past the fourth: frame-9999.svg is followed by frame-x10000.svg.
@@ -24,7 +24,7 @@
 - Every frame, the pop's included, says beside its scale that it's for the middle of each view, and that toward the rim the same color means a thicker film. That line is no smaller than the scale's numbers.
 - The bubble's far wall adds nothing to the colors, since they would then no longer match the chart.
 - A bigger bubble drains more slowly. A puff covers the same share of a bubble of any size.
-- Puffs only move liquid, and don't dry it. Those at the same moment add up, with no limit on their total strength. One that's timed after the end does nothing.
+- Puffs only move liquid, and don't dry it. One that's timed after the end does nothing.
 - A bubble that outlasts the time limit is reported as still whole, with no ring, and the command exits with 0.
 - The countdown leaves out any color that the thinnest spot had at no step, or had only after a thinner color.
 - If the countdown has any color, the chart says that colors repeat, under the advice to watch the thinnest spot and as large as it. If it has Magenta, that line also says to start there. That goes for a bubble that's still whole too.
