@@ -10,6 +10,9 @@
 7. A run never removes or replaces a file that the program didn't draw.
 8. The chart never tells the audience to start at a color that its countdown doesn't show.
 9. Whatever the settings, the chart's line about repeating colors and each frame's line about its scale are whole on the page, and touch no other words and no picture.
+10. The audience is never told to watch a spot that isn't in clear sight from their seat.
+11. A color that the countdown names is the one that the watched spot shows from the seat at that moment. A frame's marker stands on its watched spot's color, unless the film is off the scale.
+12. A seat changes nothing about the bubble: its liquid, and when and where it pops.
 
 ## Other rules
 - A run first removes the frames and the chart of an earlier run in the same folder, and nothing else. It knows them by their names and their first lines. Anything else with such a name, even a link, is kept, and the run is refused.
@@ -21,11 +24,16 @@
 - If several cells fail in the same step, the thinnest is marked. In a tie, as when several dry up altogether, it's the one that was thinnest before that step's drying, and after that the first in the grid, which begins at the top.
 - The lower half drips wherever it's thicker than both 3,000 nm and the starting thickness.
 - The scale ends at 3,000 nm, and a thicker film is marked at its end. Such a film has the same gray, but for a faint tint toward the rim.
-- Every frame, the pop's included, says beside its scale that it's for the middle of each view, and that toward the rim the same color means a thicker film. That line is no smaller than the scale's numbers.
+- Every frame, the pop's included, says beside its scale that it's for the middle of each view, and that toward the rim the same color means a thicker film. With a seat, it says that it's for the spot at the arrow, and that nearer the middle the same color means a thinner film. That line is no smaller than the scale's numbers.
 - The bubble's far wall adds nothing to the colors, since they would then no longer match the chart.
 - A bigger bubble drains more slowly. A puff covers the same share of a bubble of any size.
 - Puffs only move liquid, and don't dry it. One that's timed after the end does nothing.
 - A bubble that outlasts the time limit is reported as still whole, with no ring, and the command exits with 0.
-- The countdown leaves out any color that the thinnest spot had at no step, or had only after a thinner color.
-- If the countdown has any color, the chart says that colors repeat, under the advice to watch the thinnest spot and as large as it. If it has Magenta, that line also says to start there. That goes for a bubble that's still whole too.
+- Without a seat, the watched spot is the thinnest one, seen face on.
+- A cell at exactly 70° or 90° from the seat is in the nearer zone, despite rounding. The view from the seat rings the hole unless it's on the far side.
+- If several cells in clear sight look equally thin, the hole is watched, even where rounding has it lose by less than a billionth of a nanometer. Otherwise it's the first in the grid.
+- The arrow is only in views from the seat. It stays on the bubble, and covers neither the watched spot nor the middle of the hole, though it may cross the ring.
+- The pictures give the seat's latitude and longitude in their bottom row, neither rounded nor wrapped around: -270 stays -270.
+- The countdown leaves out any color that the watched spot had at no step, or had only after a thinner color.
+- If the countdown has any color, the chart says that colors repeat, under the advice on which spot to watch and as large as it. If it has Magenta, that line also says to start there, even for a film that starts on magenta. That goes for a bubble that's still whole too.
 - Nothing is random: the same settings give the same pictures.
