@@ -1,6 +1,7 @@
 // A bubble's life, one step at a time: its film drains, swirls, dries and drips until it pops.
 import ./film { Film, Units }
 import ./grid { Grid }
+import ./optics { Patch }
 import ./recipe { Nanometers, Recipe }
 import ./sphere { Vector }
 import ./swirl { Swirl }
@@ -20,7 +21,12 @@ const exact_in_a_float = 1 << 53
 
 type SquareMicrometers = Int where it > 0
 
-pub data Spot { cell: Int, nanometers: F64 }
+// A cell as it's seen. `nanometers` is its real thickness, and `facing` is as in a Patch.
+pub data Spot { cell: Int, nanometers: F64, facing: F64 }
+
+pub fn Spot.apparent_thickness(self) -> F64 {
+  optics.apparent_thickness(Patch { nanometers: @nanometers, facing: @facing })
+}
 
 pub type Bubble {
   pub readonly recipe: Recipe,
@@ -100,13 +106,14 @@ pub fn Bubble.thicknesses(self) -> List<F64> {
   thicknesses_of(@film.cells, @areas)
 }
 
+// The thinnest cell, seen face on.
 pub fn Bubble.thinnest(self) -> Spot {
   // Once it has popped, that's the hole, though other cells may have dried up too.
   claim if @hole is some(cell) { result.cell == cell }
 
   thicknesses = @thicknesses()
   cell = @hole else thicknesses.find_min_by(thickness => thickness) else panic("a grid has cells")
-  Spot { cell, nanometers: thicknesses[cell] }
+  Spot { cell, nanometers: thicknesses[cell], facing: 1 }
 }
 
 pub fn Bubble.step(edit self, grid: Grid) {

@@ -33,6 +33,12 @@ pub fn color(patch: Patch) -> Color {
   colors.rgb(channel(light.x), channel(light.y), channel(light.z))
 }
 
+// How thick a patch looks: the thickness that has the same hue when it's seen face on.
+pub fn apparent_thickness(patch: Patch) -> F64 {
+  sine_squared = 1 - patch.facing * patch.facing
+  patch.nanometers * (1 - sine_squared / (refractive_index * refractive_index)).sqrt()
+}
+
 // How much further the light from the back of the film has gone than that from the front.
 fn path_difference(patch: Patch) -> F64 {
   sine_squared = 1 - patch.facing * patch.facing

@@ -25,6 +25,12 @@ test "a slanted view shortens the path, by Snell's law" {
   expect path.is_near(2 * 1.33 * 500 * inside.cos(), 1e-6)
 }
 
+test "a slanted film has the path of a face-on one that's as thick as it looks" (nanometers: u16) {
+  slanted = Patch { nanometers: F64(nanometers), facing: each(1.0, 0.8, 0.342, 0.0) }
+  alike = Patch { nanometers: apparent_thickness(slanted), facing: 1 }
+  expect path_difference(alike).is_near(path_difference(slanted), 1e-6)
+}
+
 test "the colors come in Newton's order: black, silver, gold, purple, blue" {
   expect face_on(0) == (0, 0, 0)
   expect face_on(95) is (r, g, b) and r > 200 and g > 200 and b > 200

@@ -1,4 +1,6 @@
+import ./audience { Seat }
 import ./recipe { Recipe }
+import ./sphere { Place }
 
 pub const ordinary = Recipe {
   diameter: 10,
@@ -6,6 +8,10 @@ pub const ordinary = Recipe {
   syrupiness: 1,
   evaporation: 6,
   breaking: 15,
+}
+
+pub fn seat_at(latitude: F64, longitude: F64) -> Seat {
+  Seat { place: Place { latitude, longitude } }
 }
 
 // The owner's words for the pictures.

@@ -1,5 +1,6 @@
 // The bubble as it's seen from one direction, from far away.
 import parallel
+import ./audience
 import ./grid { Blend, Grid }
 import ./optics { Patch }
 import ./picture { Picture }
@@ -52,7 +53,7 @@ fn View.paint(self, thicknesses: [F64]) -> Picture {
 // How far right of and below the middle a point appears, or none if it's around the back. A point
 // on the rim shows from both sides, however it's rounded.
 fn View.offset_of(self, point: Vector) -> (Int, Int)? {
-  if point.dot(@forward) < -1e-9 { return none }
+  if audience.zone_at(point.dot(@forward)) == :far { return none }
   (@in_pixels(point.dot(@right)), -@in_pixels(point.dot(@up)))
 }
 

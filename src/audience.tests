@@ -1,0 +1,82 @@
+import ./bubble { spotted, uneven }
+import ./recipe { Recipe }
+import ./samples { ordinary, seat_at }
+import ./sphere { Degrees, Latitude }
+
+// These two are the owner's definitions, in angles, and share nothing with the code's cosines.
+pub fn degrees_from(seat: Seat, point: Vector) -> F64 {
+  eye = seat.place.point()
+  eye.cross(point).length().atan2(eye.dot(point)).to_degrees()
+}
+
+pub fn looks(nanometers: F64, degrees: F64) -> F64 {
+  nanometers * (1 - degrees.to_radians().sin().powi(2) / (1.33 * 1.33)).sqrt()
+}
+
+test "exactly 70° or 90° is in the nearer zone, and a little more isn't" {
+  (degrees, zone) = each(
+    (0.0, Zone.clear),
+    (70.0, Zone.clear),
+    (70.000001, Zone.rim),
+    (90.0, Zone.rim),
+    (90.000001, Zone.far),
+    (180.0, Zone.far),
+  )
+  [top, bottom, ..] = Grid(0).finest().centers else panic("a grid has cells")
+  for turn in -360..=180 {
+    longitude = F64(turn)
+    expect seat_at(90 - degrees, longitude).zone_of(top) == zone
+    expect seat_at(degrees - 90, longitude).zone_of(bottom) == zone
+    expect seat_at(0, longitude + degrees).zone_of(Place { latitude: 0, longitude }.point()) == zone
+  }
+}
+
+test "from any seat, the watched spot is in clear sight, and nothing there looks thinner" (
+  latitude: Latitude,
+  longitude: Degrees,
+  film: [u8; 42],
+) {
+  (grid, seat) = (Grid(each(0, 1)), seat_at(latitude, longitude))
+  angles = grid.finest().centers.map(center => degrees_from(seat, center))
+  bubble = uneven(grid, ordinary, film[..angles.size].map(nanometers => Int(nanometers)))
+  spot = watched_spot(grid, bubble, seat)
+  expect angles[spot.cell] <= 70 + 1e-6 and spot.nanometers == F64(film[spot.cell])
+  expect spot.apparent_thickness().is_near(looks(spot.nanometers, angles[spot.cell]), 1e-9)
+  for cell, angle in angles {
+    if angle <= 70 {
+      expect looks(F64(film[cell]), angle) >= spot.apparent_thickness() - 1e-8
+    }
+  }
+}
+
+test "of cells that have dried up, the hole is watched, but only if it's in clear sight" {
+  grid = Grid(1)
+  hole = each(0..42)
+  var bubble = spotted(grid, Recipe { ..ordinary, evaporation: 10_000 }, hole, 20, elsewhere: 100)
+  bubble.step(grid)
+  expect bubble.hole == hole and bubble.film.cells.sum() == 0
+
+  seat = seat_at(10, 25)
+  is_clear = degrees_from(seat, grid.finest().centers[hole]) <= 70
+  expect (watched_spot(grid, bubble, seat).cell == hole) == is_clear
+}
+
+test "the hole wins a tie with its mirror image" {
+  (grid, seat) = (Grid(2), seat_at(0, 0))
+  centers = grid.finest().centers
+  for cell, center in centers {
+    if degrees_from(seat, center) > 70 { continue }
+    mirrored = Vector { ..center, x: -center.x }
+    var film = centers.map(other => if (other - mirrored).length() < 1e-6 { 14 } else { 100 })
+    film[cell] = 14
+    bubble = uneven(grid, ordinary, film)
+    expect watched_spot(grid, bubble, seat).cell == bubble.hole
+  }
+}
+
+// Cell 2 is 63° from the top, where 16 nm looks like 12.
+test "a hole in clear sight isn't watched if another cell looks thinner" {
+  grid = Grid(0)
+  bubble = uneven(grid, ordinary, [14, 99, 16, 99, 99, 99, 99, 99, 99, 99, 99, 99])
+  expect bubble.hole == 0 and watched_spot(grid, bubble, seat_at(90, 0)).cell == 2
+}
