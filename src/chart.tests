@@ -70,7 +70,7 @@ test "each countdown picture looks at the thinnest spot as it was then" {
   for at, (_, nanometers, age) in moments {
     bubble =
       spotted(grid, ordinary, 2 * at + 1, nanometers, elsewhere: nanometers * 3 / 2, age: age)
-    countdown.watch(bubble)
+    countdown.watch(grid, bubble)
   }
 
   seen = Drawing(draw(grid, bubble, countdown))
@@ -99,7 +99,10 @@ test "any countdown with colors says that they repeat, and starts at magenta onl
   var countdown = Countdown(), titles = List<Text>()
   for warning in Warning.all {
     if each(false, true) {
-      countdown.watch(spotted(grid, ordinary, 0, warning.thickest.to_int_clamped(), elsewhere: 800))
+      countdown.watch(
+        grid,
+        spotted(grid, ordinary, 0, warning.thickest.to_int_clamped(), elsewhere: 800),
+      )
       titles.push(warning.title)
     }
   }

@@ -1,5 +1,7 @@
-// The colors that the thinnest spot passes through on its way to a pop, and when it gets to each.
+// The colors that the watched spot passes through on its way to a pop, and when it gets to each.
+import ./audience { Seat }
 import ./bubble { Bubble, Spot }
+import ./grid { Grid }
 
 // From thickest to thinnest. Seen face on, each color runs from `thickest` nanometers down to
 // `thinnest`.
@@ -13,31 +15,31 @@ pub table Warning | title: Str | thickest: F64 | thinnest: F64 {
 
 pub data Sighting { warning: Warning, age: Duration, spot: Spot, thicknesses: List<F64> }
 
-pub type Countdown { pub readonly sightings: List<Sighting> }
+pub type Countdown { pub readonly seat: Seat?, pub readonly sightings: List<Sighting> }
   // The colors come from thickest to thinnest, and none comes twice.
   claim every at in 1..@sightings.size {
     Int(@sightings[at - 1].warning) < Int(@sightings[at].warning)
   }
-  // Each is named for a thickness that its spot really had.
+  // Each is named for how thick its spot really looked.
   claim every seen in @sightings {
-    seen.warning.thinnest <= seen.spot.nanometers <= seen.warning.thickest
+    seen.warning.thinnest <= seen.spot.apparent_thickness() <= seen.warning.thickest
   }
 
-pub fn Countdown.new() -> Countdown { Countdown { sightings: [] } }
+pub fn Countdown.new(seat: Seat? = none) -> Countdown { Countdown { seat, sightings: [] } }
 
 // Call this at every step. It keeps the first moment of each color.
-pub fn Countdown.watch(edit self, bubble: Bubble) {
+pub fn Countdown.watch(edit self, grid: Grid, bubble: Bubble) {
   // What was seen before is kept, and anything that's added is of this bubble as it is now.
   spec kept = old @sightings.size
   claim kept <= @sightings.size and identical(@sightings[..kept], (old @sightings)[..])
   claim every seen in @sightings[kept..] {
     seen.age == bubble.age
-      and identical(seen.spot, bubble.thinnest())
+      and identical(seen.spot, audience.watched_spot(grid, bubble, @seat))
       and identical(seen.thicknesses, bubble.thicknesses())
   }
 
-  spot = bubble.thinnest()
-  warning = warning_for(spot.nanometers) else return
+  spot = audience.watched_spot(grid, bubble, @seat)
+  warning = warning_for(spot.apparent_thickness()) else return
   if @sightings.last() is some(latest) and Int(latest.warning) >= Int(warning) { return }
   @sightings.push(Sighting { warning, age: bubble.age, spot, thicknesses: bubble.thicknesses() })
 }

@@ -77,7 +77,7 @@ pub fn perform(folder: Path, grid: Grid, recipe: Recipe, schedule: Schedule) -> 
   cameras = Cameras(grid)
   var bubble = Bubble(grid, recipe), countdown = Countdown(), frames = 0, next_frame = 0s
   loop {
-    countdown.watch(bubble)
+    countdown.watch(grid, bubble)
     is_over = bubble.has_popped() or bubble.age >= schedule.time_limit
     if is_over or bubble.age >= next_frame {
       save_frame(folder, frames, cameras, grid, bubble)
