@@ -1,13 +1,18 @@
 // Reads a saved page back, so that tests can look at what the audience sees.
 import codec
 import colors { Color }
+import vectors { vec2 }
 import ./optics { Patch }
+import ./sphere { Place, Vector }
 import ./svg { Ink }
+
+pub type Point = vectors.Vec2<F64>
 
 // `rows` is PNG's layout: each row has a filter byte, and then four bytes for each pixel.
 pub data Image { left: Int, top: Int, width: Int, height: Int, rows: List<u8> }
 pub data Label { x: Int, y: Int, size: Int, words: Text, area: Area }
 pub data Upright { x: Int, stroke: Text }
+pub data Arrow { corners: List<Point> }  // The first corner is its tip.
 pub data Area { left: Int, top: Int, right: Int, bottom: Int }
 
 pub data Drawing {
@@ -18,6 +23,7 @@ pub data Drawing {
   labels: List<Label> = [],
   uprights: List<Upright> = [],
   hole_rings: List<(Int, Int)> = [],
+  arrows: List<Arrow> = [],
 }
 
 pub fn Drawing.new(source: Str) -> Drawing {
@@ -34,6 +40,9 @@ pub fn Drawing.new(source: Str) -> Drawing {
       drawing.labels.push(Label { x: number(tag, "x"), y: number(tag, "y"), size, words, area })
     } else if tag.starts_with("<line") and number(tag, "x1") == number(tag, "x2") {
       drawing.uprights.push(Upright { x: number(tag, "x1"), stroke: attribute(tag, "stroke") })
+    } else if tag.starts_with("<polygon") {
+      expect attribute(tag, "fill") == "#ffffff"
+      drawing.arrows.push(Arrow { corners: corners_of(tag).map(((x, y)) => vec2(F64(x), F64(y))) })
     } else if tag.starts_with("<circle") {
       middle = (number(tag, "cx"), number(tag, "cy"))
       drawing.hole_rings.retain(ring => ring != middle)  // One that's drawn over doesn't count.
@@ -91,6 +100,38 @@ pub fn Image.shows(self, x: Int, y: Int, patch: Patch) -> Bool {
   false
 }
 
+// Where a point of the bubble belongs on the page, if this is an upright view from `eye`. It's the
+// mapmakers' formula for an orthographic projection.
+pub fn Image.position_of(self, point: Vector, eye: Place) -> Point {
+  place = sphere.place_of(point)
+  (up, tilt) = (place.latitude.to_radians(), eye.latitude.to_radians())
+  around = (place.longitude - eye.longitude).to_radians()
+  above = tilt.cos() * up.sin() - tilt.sin() * up.cos() * around.cos()
+  (x, y) = @middle()
+  vec2(F64(x), F64(y)) + vec2(up.cos() * around.sin(), -above) * F64(@width / 2)
+}
+
+// Whether its tip is a little short of the target, and its shaft is in line with it.
+pub fn Arrow.points_at(self, target: Point) -> Bool {
+  tip = @corners[0]
+  [a, b, ..] = @corners.sorted_by(corner => -(corner - tip).length()) else return false
+  heading = (tip - (a + b) * 0.5).normalize() else return false
+  3 < (target - tip).dot(heading) < 11 and (target - tip).cross(heading).abs() < 1.5
+}
+
+// Whether a point is inside it, or within 2 pixels of its edge.
+pub fn Arrow.covers(self, point: Point) -> Bool {
+  var turned = 0.0
+  for at, corner in @corners {
+    (from, to) = (corner - point, @corners[(at + 1) % @corners.size] - point)
+    nearest = from.mix(to, (from.dot(from - to) / (to - from).length_squared()).clamp(0, 1))
+    if nearest.length() < 2 { return true }
+    turned += from.cross(to).atan2(from.dot(to))
+  }
+
+  turned.abs() > 1  // Its edge makes a whole turn around a point inside, and none around any other.
+}
+
 fn Area.touches(self, other: Area) -> Bool {
   @left <= other.right and other.left <= @right and @top <= other.bottom and other.top <= @bottom
 }
@@ -112,6 +153,12 @@ fn area_of(tag: Str) -> Area? {
     "<circle" => {
       middle = (number(tag, "cx"), number(tag, "cy"))
       area_around(middle, middle, number(tag, "r") + number(tag, "stroke-width"))
+    }
+    "<polygon" => {
+      corners = corners_of(tag)
+      (xs, ys) =
+        (corners.map(corner => corner.0).sorted(), corners.map(corner => corner.1).sorted())
+      area_around((xs[0], ys[0]), (xs[xs.size - 1], ys[ys.size - 1]), number(tag, "stroke-width"))
     }
     else => panic("a tag is of an unknown kind")
   }
@@ -149,6 +196,13 @@ fn image_in(tag: Str) -> Image {
 
   (width, height) = (number(tag, "width"), number(tag, "height"))
   Image { left: number(tag, "x"), top: number(tag, "y"), width, height, rows }
+}
+
+fn corners_of(tag: Str) -> List<(Int, Int)> {
+  attribute(tag, "points").words().map(pair => {
+    [x, y] = pair.split(',').filter_map(word => word.to_int()) else panic("a corner isn't a pair")
+    (x, y)
+  })
 }
 
 fn number(tag: Str, name: Str) -> Int {

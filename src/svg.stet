@@ -6,6 +6,7 @@ import ./picture { Picture }
 pub const opening_size = 200
 
 pub table Ink | code: Str {
+  white       | "#ffffff"
   bright      | "#f2f4f8"
   quiet       | "#9aa5b8"
   outline     | "#56627a"
@@ -41,6 +42,13 @@ pub fn Page.line(edit self, from: (Int, Int), to: (Int, Int), ink: Ink, width: I
 pub fn Page.ring(edit self, x: Int, y: Int, radius: Int, ink: Ink, width: Int = 2) {
   @body.add("<circle cx='{x}' cy='{y}' r='{radius}' fill='none' ")
   @body.add("stroke='{ink.code}' stroke-width='{width}'/>\n")
+}
+
+// It has a dark edge, so that it shows on a pale film too.
+pub fn Page.polygon(edit self, corners: [(Int, Int)], ink: Ink) {
+  points = corners.map(((x, y)) => "{x},{y}").join(" ")
+  @body.add("<polygon points='{points}' fill='{ink.code}' ")
+  @body.add("stroke='{Ink.backdrop.code}' stroke-width='1'/>\n")
 }
 
 pub fn Page.picture(edit self, left: Int, top: Int, picture: Picture) {
