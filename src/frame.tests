@@ -1,10 +1,14 @@
-import ./bubble { spotted }
+import ./audience { degrees_from }
+import ./bubble { spotted, uneven }
 import ./chart
 import ./countdown { Countdown }
 import ./drawing { Drawing, Image }
 import ./optics { Patch }
 import ./recipe { Recipe }
-import ./samples { about_the_scale, ordinary }
+import ./samples {
+  about_the_arrows_scale, about_the_scale, about_the_wordiest_seat, ordinary, seat_at,
+  wordiest_seat,
+}
 
 fn darkest_pixel(image: Image) -> (Int, Int) {
   var darkest = (0, 0), least = Int.max_value()
@@ -127,4 +131,69 @@ test "each view of an even film has its thickness's colors, from the middle to t
       }
     }
   }
+}
+
+// The top is on the far side of the first seat, at the second's very rim, and in the third's sight.
+test "a seat's views are from there, from above and from the far side, and ring a hole they show" {
+  set_time_limit(120s)
+  (latitude, longitude) = each((-20.0, 0.0), (0.0, -270.0), (35.0, 140.0))
+  (grid, seat) = (Grid(0), seat_at(latitude, longitude))
+  viewers = [seat, seat_at(90, 0), seat_at(-latitude, longitude + 180)]
+  cameras = Cameras(grid, seat)
+  for cell, center in grid.finest().centers {
+    seen = Drawing(cameras.draw(grid, spotted(grid, ordinary, cell, 0, elsewhere: 100)))
+    var rings = 0
+    for at, viewer in viewers {
+      if degrees_from(viewer, center) > 90.001 { continue }
+      (x, y) = seen.hole_rings[rings]
+      expected = seen.images[at].position_of(center, viewer.place)
+      expect (expected.x - F64(x)).hypot(expected.y - F64(y)) < 1
+      expect is_on_darkest((x, y), seen.images[at])
+      rings += 1
+    }
+
+    expect seen.hole_rings.size == rings
+    for at, caption in ["from above", "from the far side"] {
+      label = seen.label(caption)
+      expect seen.images[1 + at].color_at(label.x, label.y - 40) is not none
+    }
+  }
+}
+
+// The bottom is thinner still, and out of sight.
+test "the arrow and the marker are at the watched spot's color, wherever it is in clear sight" {
+  set_time_limit(120s)
+  (grid, seat) = (Grid(1), seat_at(20, 30))
+  cameras = Cameras(grid, seat)
+  for cell, center in grid.finest().centers {
+    angle = degrees_from(seat, center)
+    if angle > 70.001 { continue }
+    nanometers = [100, 200, 300, 500][cell % 4]
+    var film = List.filled(42, nanometers * 3 / 2)
+    film[cell] = nanometers
+    film[1] = if cell % 3 == 0 { 0 } else { 20 }
+    seen = Drawing(cameras.draw(grid, uneven(grid, ordinary, film)))
+
+    (view, strip) = (seen.images[0], seen.images[3])
+    patch = Patch { nanometers: F64(nanometers), facing: angle.to_radians().cos() }
+    spot = view.position_of(center, seat.place)
+    expect seen.arrows is [arrow] and arrow.points_at(spot) and not arrow.covers(spot)
+    expect view.shows(spot.x.floor().to_int_clamped(), spot.y.floor().to_int_clamped(), patch)
+
+    marker = seen.label("watched spot: {nanometers} nm").x
+    expect seen.lines_in(:bright) == [marker] and marker == seen.label("{nanometers}").x
+    for y in strip.top..strip.top + strip.height { expect strip.shows(marker, y, patch) }
+  }
+}
+
+test "popped or whole, a frame gives its seat and says what its scale is for, clear of all else" {
+  (thickness, breaking) = (each(1, 750, 10_000), each(1, 750, 10_000))
+  grid = Grid(0)
+  bubble = Bubble(grid, Recipe { ..ordinary, thickness, breaking })
+  seen = Drawing(Cameras(grid, wordiest_seat).draw(grid, bubble))
+  for line in [about_the_arrows_scale, about_the_wordiest_seat] {
+    seen.expect_clear(seen.label(line))
+  }
+
+  expect not seen.labels.any(label => label.words == about_the_scale)
 }

@@ -20,3 +20,12 @@ pub const start_at_magenta = "Start at the bright magenta that comes straight af
 
 pub const about_the_scale =
   "This scale is for the middle of each view. Toward the rim, the same color means a thicker film."
+
+pub const about_the_arrows_scale =
+  "This scale is for the spot at the arrow. Nearer the middle, the same color means a thinner film."
+
+// No number takes more characters, since a smaller one is written with an exponent.
+pub const wordiest_seat = seat_at(-0.0000012345678901234567, -0.0000012345678901234567)
+
+pub const about_the_wordiest_seat =
+  "Your seat faces latitude -0.0000012345678901234567°, longitude -0.0000012345678901234567°."

@@ -27,6 +27,11 @@ pub fn Place.point(self) -> Vector {
   vec3(up.cos() * around.sin(), up.sin(), up.cos() * around.cos())
 }
 
+pub fn Place.opposite(self) -> Place {
+  longitude = if @longitude > 0 { @longitude - 180 } else { @longitude + 180 }
+  Place { latitude: -@latitude, longitude }
+}
+
 // The direction in which longitude grows.
 pub fn Place.east(self) -> Vector {
   around = @longitude.to_radians()
@@ -48,4 +53,9 @@ test "a place is found again from its point" {
   found = place_of(place.point())
   expect found.latitude.is_near(place.latitude, 1e-9)
   expect found.longitude.is_near(place.longitude, 1e-9)
+}
+
+test "every place has an opposite, even at the ends of the ranges" {
+  place = Place { latitude: each(-90.0, 0.0, 35.0), longitude: 90 * F64(each(-4..=4)) }
+  expect (place.point() + place.opposite().point()).length() < 1e-12
 }

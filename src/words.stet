@@ -1,4 +1,5 @@
 // How times, places and thicknesses are put to the audience.
+import ./audience { Seat }
 import ./recipe { Recipe }
 import ./sphere { Place, Vector }
 
@@ -14,6 +15,10 @@ pub fn place(point: Vector) -> Text {
     -90 => "at the very bottom"
     latitude => "at latitude {latitude}°, longitude {whole_degrees(found.longitude)}°"
   }
+}
+
+pub fn seat(chosen: Seat) -> Text {
+  "Your seat faces latitude {chosen.place.latitude}°, longitude {chosen.place.longitude}°."
 }
 
 pub fn recipe(chosen: Recipe) -> Text {
