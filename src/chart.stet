@@ -1,10 +1,11 @@
 // The color-to-thickness chart, and below it, how long this bubble had left at each color.
+import ./audience { Seat }
 import ./bubble { Bubble, Spot }
 import ./countdown { Countdown, Warning }
 import ./grid { Grid }
 import ./recipe { Nanometers }
 import ./scale
-import ./sphere
+import ./sphere { Vector }
 import ./svg { Ink, Page }
 import ./view { View }
 import ./words
@@ -16,7 +17,7 @@ const small_radius = 75
 const spacing = 170
 
 pub fn draw(grid: Grid, bubble: Bubble, countdown: Countdown) -> Text {
-  var page = Page(1200, 814)
+  var page = Page(1200, if countdown.seat is none { 814 } else { 862 })
   page.label(scale.left, 58, "How thick is the film?", size: 32, ink: :bright)
   page.label(
     scale.left,
@@ -28,6 +29,7 @@ pub fn draw(grid: Grid, bubble: Bubble, countdown: Countdown) -> Text {
 
   draw_band(edit page, bubble.recipe.breaking)
   draw_countdown(edit page, grid, bubble, countdown)
+  if countdown.seat is some(seat) { describe_seat(edit page, seat, bubble.hole_center(grid)) }
   page.source()
 }
 
@@ -50,25 +52,25 @@ fn draw_band(edit page: Page, breaking: Nanometers) {
 fn draw_countdown(edit page: Page, grid: Grid, bubble: Bubble, countdown: Countdown) {
   title = if bubble.has_popped() { "How long until it pops?" } else { "It hasn't popped yet" }
   page.label(scale.left, 462, title, size: 32, ink: :bright)
-  advice = "Watch the thinnest spot, usually near the top. Each picture looks straight at it."
+  advice = if countdown.seat is none {
+    "Watch the thinnest spot, usually near the top. Each picture looks straight at it."
+  } else {
+    "Watch the spot at the arrow. Each picture is from your seat."
+  }
+
   page.label(scale.left, 492, advice, size: 17)
   if advice_on_order(countdown) is some(line) { page.label(scale.left, 516, line, size: 17) }
 
   var x = scale.left + small_radius
   for seen in countdown.sightings {
-    view_of(grid, seen.spot).draw(edit page, x, row_middle, seen.thicknesses, none)
-    when = if bubble.has_popped() {
-      "{words.seconds(bubble.age - seen.age)} left"
-    } else {
-      "at {words.seconds(seen.age)}"
-    }
-
-    caption(edit page, x, seen.warning.title, seen.spot, when, :bright)
+    draw_moment(edit page, x, grid, countdown.seat, seen.spot, seen.thicknesses, none)
+    caption(edit page, x, seen.warning.title, seen.spot, seen.when(bubble), :bright)
     x += spacing
   }
 
-  spot = bubble.thinnest()
-  view_of(grid, spot).draw(edit page, x, row_middle, bubble.thicknesses(), bubble.hole_center(grid))
+  spot = audience.watched_spot(grid, bubble, countdown.seat)
+  hole = bubble.hole_center(grid)
+  draw_moment(edit page, x, grid, countdown.seat, spot, bubble.thicknesses(), hole)
   (ending, ink) = if bubble.has_popped() { ("Pop!", Ink.alarm) } else { ("Whole", Ink.bright) }
   caption(edit page, x, ending, spot, "at {words.seconds(bubble.age)}", ink)
 }
@@ -96,10 +98,34 @@ fn advice_on_order(countdown: Countdown) -> Str? {
   }
 }
 
-// The roll keeps the picture from spinning around as the spot wanders across the top.
-fn view_of(grid: Grid, spot: Spot) -> View {
-  eye = sphere.place_of(grid.finest().centers[spot.cell])
-  View(grid, eye, small_radius, roll: eye.longitude)
+fn draw_moment(
+  edit page: Page,
+  x: Int,
+  grid: Grid,
+  seat: Seat?,
+  spot: Spot,
+  thicknesses: [F64],
+  hole: Vector?,
+) {
+  center = grid.finest().centers[spot.cell]
+  if seat is some(chosen) {
+    view = View(grid, chosen.place, small_radius)
+    view.draw(edit page, x, row_middle, thicknesses, hole)
+    view.point_at(edit page, x, row_middle, center, hole)
+  } else {
+    // The roll keeps the picture from spinning around as the spot wanders across the top.
+    eye = sphere.place_of(center)
+    view = View(grid, eye, small_radius, roll: eye.longitude)
+    view.draw(edit page, x, row_middle, thicknesses, hole)
+  }
+}
+
+fn describe_seat(edit page: Page, seat: Seat, hole: Vector?) {
+  if hole is some(point) {
+    page.label(scale.left, 814, words.hole_zone(seat, point), size: 17, ink: :alarm)
+  }
+
+  page.label(scale.left, 838, words.seat(seat), size: 17)
 }
 
 fn caption(edit page: Page, x: Int, title: Str, spot: Spot, when: Str, ink: Ink) {

@@ -1,7 +1,11 @@
-import ./bubble { spotted }
+import ./audience { degrees_from, looks }
+import ./bubble { spotted, uneven }
 import ./drawing { Drawing }
 import ./optics { Patch }
-import ./samples { colors_repeat, ordinary, start_at_magenta }
+import ./samples {
+  about_the_wordiest_seat, colors_repeat, ordinary, seat_at, start_at_magenta, watch_the_arrow,
+  wordiest_seat,
+}
 
 fn new_bubbles_chart() -> Drawing {
   grid = Grid(0)
@@ -128,4 +132,77 @@ test "any countdown with colors says that they repeat, and starts at magenta onl
     expect (line.x, line.size) == (advice.x, advice.size)
     seen.expect_clear(line)
   }
+}
+
+// The watched spot is in another cell at each moment. The bottom is thinner, and out of sight.
+test "with a seat, each picture is from there, upright, with an arrow at the spot as it was then" {
+  (ending, last_at_bottom) = each(("Pop!", 14), ("Whole", 20))
+  moments = [
+    ("Magenta", 400),
+    ("Yellow", 330),
+    ("Blue", 230),
+    ("Gold", 150),
+    ("Silver", 70),
+    (ending, 120),
+  ]
+  (grid, seat) = (Grid(1), seat_at(12.5, 140))
+  centers = grid.finest().centers
+  in_sight = List.filled_by(42, cell => cell).filter(cell => degrees_from(seat, centers[cell]) < 70)
+
+  var countdown = Countdown(seat), bubble = Bubble(grid, ordinary), films = List<List<F64>>()
+  for at, (title, apparent) in moments {
+    angle = degrees_from(seat, centers[in_sight[at]])
+    nanometers = (F64(apparent) / looks(1, angle)).to_int_clamped()
+    var film = List.filled(42, apparent * 3 / 2)
+    film[in_sight[at]] = nanometers
+    film[1] = if title == ending { last_at_bottom } else { 20 }
+    bubble = uneven(grid, ordinary, film, at * 1s)
+    countdown.watch(grid, bubble)
+    films.push(film.map(thickness => F64(thickness)))
+  }
+
+  seen = Drawing(draw(grid, bubble, countdown))
+  expect seen.images.size == 7 and seen.arrows.size == 6 and seen.hole_rings.is_empty()
+  for at, (title, _) in moments {
+    picture = seen.images[1 + at]
+    spot = picture.position_of(centers[in_sight[at]], seat.place)
+    expect seen.arrows[at].points_at(spot) and not seen.arrows[at].covers(spot)
+
+    // A pixel here spans up to 2°, so it shows the film at its own middle and not at the cell's.
+    (x, y) = picture.middle()
+    (column, row) = (spot.x.floor().to_int_clamped(), spot.y.floor().to_int_clamped())
+    (right, up) = ((F64(column - x) + 0.5) / small_radius, (F64(y - row) - 0.5) / small_radius)
+    facing = right.hypot(up).asin().cos()
+    point = seat.place.east() * right + seat.place.north() * up + seat.place.point() * facing
+    patch = Patch { nanometers: grid.locate(point).mix(films[at]), facing }
+    expect picture.color_at(column, row) == optics.color(patch)
+
+    when = if ending == "Pop!" and title != ending { "{5 - at}.00 s left" } else { "at {at}.00 s" }
+    below = seen.labels.filter(label => label.x == x and label.y > y).map(label => label.words)
+    expect below == [title, when, "{films[at][in_sight[at]]} nm"]
+  }
+}
+
+test "with a seat, the chart names the hole's zone, and rings it unless it's on the far side" {
+  (latitude, zone) = each(
+    (20.0, "in clear sight"),
+    (19.9, "at the rim"),
+    (0.0, "at the rim"),
+    (-0.1, "on the far side"),
+  )
+  grid = Grid(0)
+  bubble = spotted(grid, ordinary, 0, 14, elsewhere: 800)
+  seen = Drawing(draw(grid, bubble, Countdown(seat_at(latitude, -270))))
+  seen.expect_clear(seen.label("The hole opens {zone}."))
+  expect seen.hole_rings.is_empty() == (zone == "on the far side")
+}
+
+test "with a seat, the chart keeps its band, gives the seat and says to watch the arrow" {
+  grid = Grid(0)
+  seen = Drawing(draw(grid, Bubble(grid, ordinary), Countdown(wordiest_seat)))
+  expect seen.images[0] == new_bubbles_chart().images[0]
+  for line in [watch_the_arrow, about_the_wordiest_seat] { seen.expect_clear(seen.label(line)) }
+  expect not seen.labels.any(
+    label => label.words.contains("thinnest") or label.words.contains("The hole")
+  )
 }

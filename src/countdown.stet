@@ -2,6 +2,7 @@
 import ./audience { Seat }
 import ./bubble { Bubble, Spot }
 import ./grid { Grid }
+import ./words
 
 // From thickest to thinnest. Seen face on, each color runs from `thickest` nanometers down to
 // `thinnest`.
@@ -14,6 +15,15 @@ pub table Warning | title: Str | thickest: F64 | thinnest: F64 {
 }
 
 pub data Sighting { warning: Warning, age: Duration, spot: Spot, thicknesses: List<F64> }
+
+// How long the bubble had left, or how old it was if it never popped.
+pub fn Sighting.when(self, ended: Bubble) -> Text {
+  if ended.has_popped() {
+    "{words.seconds(ended.age - @age)} left"
+  } else {
+    "at {words.seconds(@age)}"
+  }
+}
 
 pub type Countdown { pub readonly seat: Seat?, pub readonly sightings: List<Sighting> }
   // The colors come from thickest to thinnest, and none comes twice.

@@ -17,6 +17,7 @@ pub fn seat_at(latitude: F64, longitude: F64) -> Seat {
 // The owner's words for the pictures.
 pub const colors_repeat = "Colors repeat, so go by their order."
 pub const start_at_magenta = "Start at the bright magenta that comes straight after a deep blue."
+pub const watch_the_arrow = "Watch the spot at the arrow. Each picture is from your seat."
 
 pub const about_the_scale =
   "This scale is for the middle of each view. Toward the rim, the same color means a thicker film."

@@ -21,6 +21,10 @@ pub fn seat(chosen: Seat) -> Text {
   "Your seat faces latitude {chosen.place.latitude}°, longitude {chosen.place.longitude}°."
 }
 
+pub fn hole_zone(chosen: Seat, hole: Vector) -> Text {
+  "The hole opens {chosen.zone_of(hole).phrase}."
+}
+
 pub fn recipe(chosen: Recipe) -> Text {
   "A {chosen.diameter} cm bubble, {chosen.thickness} nm thick at first, "
     + "with syrupiness {chosen.syrupiness}, evaporating {chosen.evaporation} nm a second"
