@@ -1,5 +1,6 @@
 import cli
 import io
+import ./audience { Seat }
 import ./grid { Detail, Grid }
 import ./puff { Puff }
 import ./recipe { Centimeters, Evaporation, Nanometers, Puffs, Recipe, Syrupiness }
@@ -22,6 +23,7 @@ data Options {
   breaking: Nanometers = 10,     // the film fails below this thickness
   puffs: Puffs,                  // blow on it: SECONDS,LATITUDE,LONGITUDE,HEADING,STRENGTH
   still: Bool,                   // leave out the three puffs that it gets if there's no --puff
+  seat: Seat?,                   // show it from the audience's seat: 0,0 is eye level
   interval: Interval = 1s,       // the time between frames
   time_limit: Interval = 2m,     // stop here if it hasn't popped
   detail: Detail = 6,            // how fine the grid is
@@ -33,7 +35,8 @@ Options is cli.Cli {
   thickness as "--thickness NM",
   evaporation as "--evaporation NM",
   breaking as "--breaking NM",
-  puffs as "--puff PUFF"
+  puffs as "--puff PUFF",
+  seat as "--seat LATITUDE,LONGITUDE"
 }
 
 fn Options.recipe(self) -> Recipe {
@@ -49,13 +52,14 @@ fn Options.recipe(self) -> Recipe {
 
 // A run is one performance, so its claims about frames cover all that the program saves.
 claim never uses files except [show.perform]
-claim before show.perform(_, _, _, _) { show.perform never called }
+claim before show.perform(_, _, _, _, _) { show.perform never called }
 
 fn main() -> u8 {
   options = cli.read<Options>("bubble") catch e { return cli.report(e) }
   schedule = Schedule { between_frames: options.interval, time_limit: options.time_limit }
   grid = Grid(options.detail)
-  summary = show.perform(options.folder.path(), grid, options.recipe(), schedule) catch e {
+  folder = options.folder.path()
+  summary = show.perform(folder, grid, options.recipe(), schedule, options.seat) catch e {
     return io.report(1, "bubble: {e}")
   }
 

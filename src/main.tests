@@ -363,3 +363,41 @@ test "puffs at the same moment may add up past the strength of one" with scenari
     expect_show(command, frames: 3, on_colors: [], summary: summary)
   })
 }
+
+test "a bad seat is refused with both ranges, and nothing is saved" with scenarios {
+  with_tool(() => {
+    for seat in [
+      "91,0", "-90.1,0", "0,361", "0,-360.5", "0", "0,", "0,0,0", "nan,0", "0,inf", "x,y",
+    ] {
+      ran = run_command("show --detail 0 --seat {seat}")
+      expect ran.exit_code == 2 and ran.stdout == "" and ran.stderr.contains("--seat")
+      expect ran.stderr.contains("latitude (-90 to 90) and longitude (-360 to 360)")
+    }
+
+    expect read_file("show/frame-0000.svg") is none
+  })
+}
+
+test "a seat changes neither the summary nor the film that's seen from above" with scenarios {
+  set_time_limit(120s)
+  with_tool(() => {
+    command = "show --detail 2 --interval 1h --evaporation 200 --puff 1,70,0,180,6"
+    summary = run_command(command).stdout
+    from_above = Drawing(saved("frame-0001.svg")).images[1]
+    for seat in ["90,360", "-90,-360", "-20,0"] {
+      expect run_command("{command} --seat {seat}").stdout.starts_with("{summary}From the seat:\n")
+      expect Drawing(saved("frame-0001.svg")).images[1] == from_above
+    }
+  })
+}
+
+// From this seat the top is 70° away, where 560 nm looks like 396.
+test "with or without a seat, a film that starts on magenta has the whole advice" with scenarios {
+  with_tool(() => {
+    for settings in ["--thickness 400", "--thickness 560 --seat 20,0"] {
+      expect run_command("show --detail 0 --time-limit 20ms {settings}").exit_code == 0
+      expect saved("chart.svg").contains(">at 0.00 s<")
+      expect saved("chart.svg").contains(">{colors_repeat} {start_at_magenta}<")
+    }
+  })
+}

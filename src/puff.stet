@@ -1,5 +1,5 @@
 // A puff of air, written on the command line as SECONDS,LATITUDE,LONGITUDE,HEADING,STRENGTH.
-import ./sphere { Degrees, Latitude, Place, Vector }
+import ./sphere { Degrees, Place, Vector }
 
 // How far from its middle a puff is felt, in radii of the bubble.
 const reach = 0.2
@@ -31,10 +31,7 @@ pub Puff is FromText {
     [seconds, latitude, longitude, heading, strength] = text.split(',').list() else return none
     Puff {
       time: try Duration.from_float_seconds(try Seconds.of(try number(seconds))),
-      place: Place {
-        latitude: try Latitude.of(try number(latitude)),
-        longitude: try Degrees.of(try number(longitude)),
-      },
+      place: try sphere.read_place(latitude, longitude),
       heading: try Degrees.of(try number(heading)),
       strength: try Strength.of(try number(strength)),
     }

@@ -1,5 +1,6 @@
 // Follows one bubble to its end, and saves its pictures.
 import io
+import ./audience { Seat }
 import ./bubble { Bubble }
 import ./chart
 import ./countdown { Countdown }
@@ -29,7 +30,7 @@ pub Refusal is Shown {
 }
 
 // Returns a summary for the performer.
-pub fn perform(folder: Path, grid: Grid, recipe: Recipe, schedule: Schedule) -> Text {
+pub fn perform(folder: Path, grid: Grid, recipe: Recipe, schedule: Schedule, seat: Seat?) -> Text {
   // No frame follows one of a popped bubble.
   claim before save_frame(_, _, _, _, _) {
     every save_frame(bubble: shown) returned _ { not shown.has_popped() }
@@ -74,8 +75,8 @@ pub fn perform(folder: Path, grid: Grid, recipe: Recipe, schedule: Schedule) -> 
   io.make_folders(folder)
   _lock = lock_folder(folder)
   remove_earlier_pictures(folder)
-  cameras = Cameras(grid)
-  var bubble = Bubble(grid, recipe), countdown = Countdown(), frames = 0, next_frame = 0s
+  cameras = Cameras(grid, seat)
+  var bubble = Bubble(grid, recipe), countdown = Countdown(seat), frames = 0, next_frame = 0s
   loop {
     countdown.watch(grid, bubble)
     is_over = bubble.has_popped() or bubble.age >= schedule.time_limit
@@ -90,7 +91,7 @@ pub fn perform(folder: Path, grid: Grid, recipe: Recipe, schedule: Schedule) -> 
   }
 
   save_chart(folder, chart.draw(grid, bubble, countdown))
-  summary(grid, bubble, frames)
+  ([summary(grid, bubble, frames)] + lines_from_seat(grid, bubble, countdown)).join("\n")
 }
 
 // Keeps other runs out until the lock is dropped. It's none on a disk that has no locks.
@@ -201,3 +202,16 @@ fn summary(grid: Grid, bubble: Bubble, frames: Int) -> Text {
 }
 
 fn column(units: Int) -> Text { units.with_commas().pad_start(23) }
+
+fn lines_from_seat(grid: Grid, bubble: Bubble, countdown: Countdown) -> List<Text> {
+  seat = countdown.seat else return []
+  var lines: List<Text> = ["From the seat:"]
+  for seen in countdown.sightings {
+    thickness = words.thickness(seen.spot.nanometers)
+    lines.push("  {seen.warning.title}: {seen.when(bubble)}, {thickness}")
+  }
+
+  if countdown.sightings.is_empty() { lines.push("  No warning colors.") }
+  if bubble.hole_center(grid) is some(point) { lines.push("  {words.hole_zone(seat, point)}") }
+  lines
+}

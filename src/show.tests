@@ -22,7 +22,7 @@ fn leave_earlier_run() {
 }
 
 fn pop_at_once() {
-  _ = perform("show", Grid(0), Recipe { ..ordinary, thickness: 1 }, every_step)
+  _ = perform("show", Grid(0), Recipe { ..ordinary, thickness: 1 }, every_step, none)
 }
 
 fn are_runs_mixed() -> Bool {

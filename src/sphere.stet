@@ -10,6 +10,13 @@ pub type Degrees = F64 where -360 <= it <= 360
 // right.
 pub data Place { latitude: Latitude, longitude: Degrees }
 
+pub fn read_place(latitude: Str, longitude: Str) -> Place? {
+  Place {
+    latitude: try Latitude.of(try latitude.trim().to_float()),
+    longitude: try Degrees.of(try longitude.trim().to_float()),
+  }
+}
+
 pub fn unit(direction: Vector) -> Vector {
   direction.normalize() else panic("a direction has a length")
 }
