@@ -2,7 +2,9 @@
 import server/scenarios { check_concurrent, read_file, run_command, write_file }
 import ./bubble { Bubble }
 import ./drawing { Drawing }
-import ./samples { about_the_scale, colors_repeat, start_at_magenta }
+import ./samples {
+  about_the_arrows_scale, about_the_scale, colors_repeat, start_at_magenta, watch_the_arrow,
+}
 import ./words
 
 fn with_tool(scene: fn()) {
@@ -399,5 +401,201 @@ test "with or without a seat, a film that starts on magenta has the whole advice
       expect saved("chart.svg").contains(">at 0.00 s<")
       expect saved("chart.svg").contains(">{colors_repeat} {start_at_magenta}<")
     }
+  })
+}
+
+// Checks what a run from a seat prints, and that its chart and each frame say the same.
+fn expect_seated_show(command: Str, frames: Int, place: Str, on_colors: List<Text>, summary: Str) {
+  ran = run_command(command)
+  expect ran.exit_code == 0 and ran.stdout == "{summary}\n"
+
+  about_the_seat = "Your seat faces {place}."
+  chart = Drawing(saved("chart.svg"))
+  said = chart.labels.map(label => label.words)
+  on_hole = summary.lines().filter(line => line.contains("The hole")).map(line => copy line.trim())
+  expect said.filter(line => line.contains("repeat")) == on_colors
+  expect said.filter(line => line.contains("The hole")) == on_hole
+  for line in on_colors + on_hole + [watch_the_arrow, about_the_seat] {
+    chart.expect_clear(chart.label(line))
+  }
+
+  captions = chart.images[1..chart.images.size - 1].map(picture => {
+    (x, y) = picture.middle()
+    below = chart.labels.filter(label => label.x == x and label.y > y)
+    "  {below[0].words}: {below[1].words}, {below[2].words}"
+  })
+
+  expect captions == summary.lines().filter(line => line.ends_with(" nm")).map(line => copy line)
+  expect chart.arrows.size == captions.size + 1
+
+  for number in 0..frames {
+    frame = Drawing(saved("frame-{number.zero_pad(4)}.svg"))
+    expect frame.arrows.size == 1
+    frame.expect_clear(frame.label(about_the_arrows_scale))
+    frame.expect_clear(frame.label(about_the_seat))
+  }
+}
+
+test "at eye level, gold comes late, and the hole opens at the rim" with scenarios {
+  with_tool(() => {
+    command = "show --detail 4 --interval 10s --seat 0,0"
+    summary = """
+      Popped after 22.84 s (step 1142), at latitude 82°, longitude 0°.
+      Saved 4 frames and chart.svg. The last is frame-0003.svg.
+      Liquid, in attoliters:
+        at the start      21,964,869,444,000
+        evaporated         5,733,458,492,460
+        dripped              196,799,949,867
+        in the film       16,034,611,001,673
+      From the seat:
+        Magenta: 20.06 s left, 574 nm
+        Yellow: 15.60 s left, 476 nm
+        Blue: 12.46 s left, 343 nm
+        Gold: 4.78 s left, 232 nm
+        Silver: 3.20 s left, 126 nm
+        The hole opens at the rim.
+      """
+    place = "latitude 0°, longitude 0°"
+    expect_seated_show(command, 4, place, ["{colors_repeat} {start_at_magenta}"], summary)
+  })
+}
+
+test "a top that's exactly 70° from the seat is in clear sight" with scenarios {
+  with_tool(() => {
+    command = "show --detail 3 --still --interval 10s --seat 20,0"
+    summary = """
+      Popped after 21.92 s (step 1096), at the very top.
+      Saved 4 frames and chart.svg. The last is frame-0003.svg.
+      Liquid, in attoliters:
+        at the start      21,886,362,283,800
+        evaporated         5,482,846,414,434
+        dripped              129,836,289,738
+        in the film       16,273,679,579,628
+      From the seat:
+        Magenta: 20.20 s left, 579 nm
+        Yellow: 18.54 s left, 480 nm
+        Blue: 15.74 s left, 345 nm
+        Gold: 12.60 s left, 232 nm
+        Silver: 8.40 s left, 126 nm
+        The hole opens in clear sight.
+      """
+    place = "latitude 20°, longitude 0°"
+    expect_seated_show(command, 4, place, ["{colors_repeat} {start_at_magenta}"], summary)
+  })
+}
+
+test "a film that's magenta only face on isn't said to start there from a seat" with scenarios {
+  with_tool(() => {
+    command = "show --detail 3 --still --thickness 400 --interval 10s --seat 0,-270"
+    summary = """
+      Popped after 16.96 s (step 848), at the very top.
+      Saved 3 frames and chart.svg. The last is frame-0002.svg.
+      Liquid, in attoliters:
+        at the start      12,506,492,733,600
+        evaporated         4,242,202,335,204
+        dripped                            0
+        in the film        8,264,290,398,396
+      From the seat:
+        Blue: 15.18 s left, 345 nm
+        Gold: 10.98 s left, 232 nm
+        Silver: 6.00 s left, 126 nm
+        The hole opens at the rim.
+      """
+    place = "latitude 0°, longitude -270°"
+    expect_seated_show(command, 3, place, [colors_repeat], summary)
+  })
+}
+
+test "from below, the hole is around the back, and only the small views ring it" with scenarios {
+  with_tool(() => {
+    command = "show --detail 4 --interval 10s --seat -20,0"
+    summary = """
+      Popped after 22.84 s (step 1142), at latitude 82°, longitude 0°.
+      Saved 4 frames and chart.svg. The last is frame-0003.svg.
+      Liquid, in attoliters:
+        at the start      21,964,869,444,000
+        evaporated         5,733,458,492,460
+        dripped              196,799,949,867
+        in the film       16,034,611,001,673
+      From the seat:
+        Magenta: 17.80 s left, 576 nm
+        Yellow: 14.60 s left, 476 nm
+        Blue: 4.62 s left, 346 nm
+        Gold: 1.14 s left, 231 nm
+        The hole opens on the far side.
+      """
+    place = "latitude -20°, longitude 0°"
+    expect_seated_show(command, 4, place, ["{colors_repeat} {start_at_magenta}"], summary)
+
+    pop = Drawing(saved("frame-0003.svg"))
+    expect pop.hole_rings.size == 2 and pop.hole_rings.all(ring => ring.0 > pop.images[1].left)
+    expect Drawing(saved("chart.svg")).hole_rings.is_empty()
+  })
+}
+
+test "a bubble that's still whole gives each color's time from the seat, and no hole"
+    with scenarios {
+  with_tool(() => {
+    command = "show --detail 3 --time-limit 10s --interval 5s --seat 12.5,140"
+    summary = """
+      Still whole after 10.00 s (step 500). Raise --time-limit to follow it further.
+      Saved 3 frames and chart.svg. The last is frame-0002.svg.
+      Liquid, in attoliters:
+        at the start      21,886,362,283,800
+        evaporated         2,501,298,546,720
+        dripped                            0
+        in the film       19,385,063,737,080
+      From the seat:
+        Magenta: at 1.90 s, 576 nm
+        Yellow: at 3.62 s, 478 nm
+        Blue: at 6.50 s, 344 nm
+        Gold: at 9.94 s, 232 nm
+      """
+    place = "latitude 12.5°, longitude 140°"
+    expect_seated_show(command, 3, place, ["{colors_repeat} {start_at_magenta}"], summary)
+  })
+}
+
+test "a seat overhead counts down by the top's own thickness" with scenarios {
+  with_tool(() => {
+    command = "show --detail 2 --still --interval 10s --seat 90,0"
+    summary = """
+      Popped after 22.84 s (step 1142), at the very top.
+      Saved 4 frames and chart.svg. The last is frame-0003.svg.
+      Liquid, in attoliters:
+        at the start      21,577,235,043,000
+        evaporated         5,632,274,838,594
+        dripped              122,207,354,853
+        in the film       15,822,752,849,553
+      From the seat:
+        Magenta: 17.80 s left, 409 nm
+        Yellow: 16.16 s left, 339 nm
+        Blue: 13.40 s left, 244 nm
+        Gold: 10.40 s left, 164 nm
+        Silver: 6.54 s left, 89 nm
+        The hole opens in clear sight.
+      """
+    place = "latitude 90°, longitude 0°"
+    expect_seated_show(command, 4, place, ["{colors_repeat} {start_at_magenta}"], summary)
+  })
+}
+
+test "a film that pops at once has no warning colors from the seat" with scenarios {
+  with_tool(() => {
+    command = "show --detail 0 --size 2 --thickness 9 --seat -90,0"
+    summary = """
+      Popped after 0.00 s (step 0), at the very top.
+      Saved 1 frame and chart.svg. The last is frame-0000.svg.
+      Liquid, in attoliters:
+        at the start           8,617,087,260
+        evaporated                         0
+        dripped                            0
+        in the film            8,617,087,260
+      From the seat:
+        No warning colors.
+        The hole opens on the far side.
+      """
+    place = "latitude -90°, longitude 0°"
+    expect_seated_show(command, 1, place, [], summary)
   })
 }
