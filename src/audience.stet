@@ -42,13 +42,50 @@ pub fn Seat.zone_of(self, point: Vector) -> Zone { zone_at(point.dot(@place.poin
 
 // The cell in clear sight that looks thinnest, or with no seat, the thinnest of all.
 pub fn watched_spot(grid: Grid, bubble: Bubble, seat: Seat?) -> Spot {
+  claim if seat is none { identical(result, bubble.thinnest()) }
+  claim if seat is some(chosen) {
+    eye = chosen.place.point()
+    is_watched(result, grid.finest().centers, bubble.thicknesses(), bubble.hole, eye)
+  }
+
+  // Nobody is told to watch a cell that's out of clear sight. This is the cosine of 70.000003°.
+  claim if seat is some(chosen) {
+    grid.finest().centers[result.cell].dot(chosen.place.point()) >= 0.3420201
+  }
+
   chosen = seat else return bubble.thinnest()
   thinnest_in_sight(grid.finest().centers, bubble.thicknesses(), bubble.hole, chosen.place.point())
 }
 
+// The spot has its cell's real thickness and angle, is in clear sight, and nothing there beats it.
+spec fn is_watched(
+  spot: Spot,
+  centers: [Vector],
+  thicknesses: [F64],
+  hole: Int?,
+  eye: Vector,
+) -> Bool {
+  0 <= spot.cell < centers.size <= thicknesses.size
+    and identical(spot.nanometers, thicknesses[spot.cell])
+    and identical(spot.facing, centers[spot.cell].dot(eye))
+    and zone_at(spot.facing) == :clear
+    and every cell, center in centers {
+      other = Spot { cell, nanometers: thicknesses[cell], facing: center.dot(eye) }
+      if zone_at(other.facing) == :clear { not (rank(other, hole) < rank(spot, hole)) }
+    }
+}
+
 fn thinnest_in_sight(centers: [Vector], thicknesses: [F64], hole: Int?, eye: Vector) -> Spot {
+  claim is_watched(result, centers, thicknesses, hole, eye)
+
   var thinnest: Spot? = none
   for cell, center in centers {
+    invariant if thinnest is some(found) {
+      is_watched(found, centers[..cell], thicknesses, hole, eye)
+    } else {
+      every earlier in 0..cell { zone_at(centers[earlier].dot(eye)) != :clear }
+    }
+
     spot = Spot { cell, nanometers: thicknesses[cell], facing: center.dot(eye) }
     if zone_at(spot.facing) != :clear { continue }
     if thinnest is some(found) and not (rank(spot, hole) < rank(found, hole)) { continue }

@@ -110,6 +110,7 @@ pub fn Bubble.thicknesses(self) -> List<F64> {
 pub fn Bubble.thinnest(self) -> Spot {
   // Once it has popped, that's the hole, though other cells may have dried up too.
   claim if @hole is some(cell) { result.cell == cell }
+  claim result.facing == 1
 
   thicknesses = @thicknesses()
   cell = @hole else thicknesses.find_min_by(thickness => thickness) else panic("a grid has cells")

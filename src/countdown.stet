@@ -34,11 +34,21 @@ pub type Countdown { pub readonly seat: Seat?, pub readonly sightings: List<Sigh
   claim every seen in @sightings {
     seen.warning.thinnest <= seen.spot.apparent_thickness() <= seen.warning.thickest
   }
+  // With no seat, that's how thick it was.
+  claim every seen in @sightings {
+    if @seat is none {
+      seen.warning.thinnest <= seen.spot.nanometers <= seen.warning.thickest
+    }
+  }
+  // Each spot is in clear sight.
+  claim every seen in @sightings { audience.zone_at(seen.spot.facing) == :clear }
 
 pub fn Countdown.new(seat: Seat? = none) -> Countdown { Countdown { seat, sightings: [] } }
 
 // Call this at every step. It keeps the first moment of each color.
 pub fn Countdown.watch(edit self, grid: Grid, bubble: Bubble) {
+  claim identical(@seat, old @seat)
+
   // What was seen before is kept, and anything that's added is of this bubble as it is now.
   spec kept = old @sightings.size
   claim kept <= @sightings.size and identical(@sightings[..kept], (old @sightings)[..])

@@ -35,6 +35,9 @@ pub fn color(patch: Patch) -> Color {
 
 // How thick a patch looks: the thickness that has the same hue when it's seen face on.
 pub fn apparent_thickness(patch: Patch) -> F64 {
+  // Face on, a film looks as thick as it is.
+  claim if patch.facing == 1 and not patch.nanometers.is_nan() { result == patch.nanometers }
+
   sine_squared = 1 - patch.facing * patch.facing
   patch.nanometers * (1 - sine_squared / (refractive_index * refractive_index)).sqrt()
 }

@@ -50,6 +50,10 @@ pub fn perform(folder: Path, grid: Grid, recipe: Recipe, schedule: Schedule, sea
       and (shown.has_popped() or shown.age >= schedule.time_limit)
   }
 
+  // The seat has no part in making the bubble or in stepping it.
+  claim before Bubble.new(on, made_by) { identical(on, grid) and identical(made_by, recipe) }
+  claim before Bubble.step(_, on) { identical(on, grid) }
+
   // No step begins once the time has run out.
   claim before Bubble.step(stepped, _) { stepped.age < schedule.time_limit }
 
