@@ -28,6 +28,7 @@ The command also prints when and where the bubble popped, and where its liquid w
 | `--breaking` | 10 | The film fails below this, from 1 to 10,000 nm |
 | `--puff` | three puffs | `SECONDS,LATITUDE,LONGITUDE,HEADING,STRENGTH`, up to 100 times |
 | `--still` | | Leaves out the three default puffs |
+| `--seat` | | `LATITUDE,LONGITUDE`: shows the bubble and its countdown from the audience's seat |
 | `--interval` | 1s | The time between frames |
 | `--time-limit` | 2m | When to stop following a bubble that hasn't popped |
 | `--detail` | 6 | From 0 to 7. The grid has 40,962 cells at 6. Each level up has four times the cells, and takes up to ten times as long |
@@ -40,6 +41,20 @@ It exits with 2 for a wrong setting, and with 1 if the pictures can't be saved. 
 
 The colors come from the physics of daylight reflected by the film's two surfaces. The flow is a teaching model, so its seconds aren't a forecast for a real mix.
 
+## From the audience's seat
+
+    tmp/main tmp/stalls --seat 0,0
+
+The usual countdown looks straight at the thinnest spot, mostly from overhead, where nobody sits. There gold leaves the default bubble 10 s. At eye level it leaves 5 s, and from a little below under 2.
+
+`--seat` is the place on the bubble that faces the audience: a latitude from -90 to 90 and a longitude from -360 to 360, as for a puff. `0,0` is eye level, and `-20,0` looks up from below. A cell is *in clear sight* up to 70° from that place, *at the rim* up to 90°, and *on the far side* beyond that.
+
+A film looks thinner at a slant. The *watched spot* is the cell in clear sight that looks thinnest, and the countdown goes by the color that it shows. Every thickness that's written is the real one.
+
+- **Each frame's** big view is from the seat, with a white arrow at the watched spot, and its scale is painted for that spot's angle. The small views are from above and from the far side.
+- **The chart's** countdown pictures are from the seat too, with the same arrow.
+- **The command** also prints that countdown. It and the chart say whether the hole opens in clear sight, at the rim or on the far side.
+
 ## What's proved and what's tested
 
 Proved, and where each proof stops:
@@ -48,7 +63,8 @@ Proved, and where each proof stops:
 - **The frames.** They're numbered 0, 1, 2 and so on, a higher number shows a later step, and none is saved after one of a popped bubble. If a run finishes, its last frame is of the pop, unless the time limit came first. That the files' names sort as their numbers do, which steps get a frame, and that a run does finish are only tested.
 - **The folder.** A run locks the folder, if the disk has locks, before it removes or saves a picture. It removes only files that it has taken for an earlier run's pictures, and only before it saves one. Its saves are of the kind that refuses to replace a file. Knowing a picture by its name and first lines is only tested. So is that the lock lasts to the end, that all of an earlier run's pictures are gone, and that a power cut neither brings them back nor loses the new ones.
 - **The colors.** The function that paints both the chart and the bubble gives each pixel of film its color by the one color calculation, and leaves the rest clear. That each pixel is given the right thickness and angle, and that the numbers and markers stand at the right colors, is only tested, by reading the pictures back.
-- **The countdown.** Its colors come from thickest to thinnest, and none twice. Each holds the time, the thinnest spot and the film of one moment, when that spot's thickness was in the color's range. Finding that spot, catching each color's first moment, and the pictures and captions are only tested.
+- **The countdown.** Its colors come from thickest to thinnest, and none twice. Each holds the time, the watched spot and the film of one moment, when that spot looked to have a thickness in the color's range. With no seat, that's the thinnest spot and its real thickness. That a slanted spot shows the color that it's named for, finding the thinnest spot, catching each color's first moment, and the pictures and captions are only tested.
+- **The seat.** The watched spot is a cell in clear sight, with its real thickness, and no other cell there ranks ahead of it. The ranking itself (how thick a cell looks, with the hole first in a tie) is only tested. So are turning a seat into a direction, that clear sight reaches all the way to 70°, and where the rim ends. Whatever the seat, a run makes and steps its bubble with just the grid and the recipe that it was given. That the summary comes out the same is only tested.
 - **The line about repeating colors.** One is chosen exactly when the countdown has a color. It says to start at magenta exactly when the countdown has magenta, which is then its first color. Its full wording, and putting it on the chart, are only tested.
 
 Checked at run time, wherever the compiler can't rule it out: no cell holds less than nothing, no count overflows, and a bubble is stepped on a grid with as many cells as it has.
@@ -57,4 +73,5 @@ Also only tested:
 - How fast the film drains, how it swirls, and when a puff lands.
 - That the colors are physically right.
 - That every frame says what its scale is for. That this line and the one about repeating colors are whole on the page and touch nothing else, going by a roomy estimate of the letters' size, since the viewer chooses the font.
+- With a seat: where each view looks from, that the arrow points at the watched spot without covering it, that a frame's marker stands on that spot's color, and the lines about the seat and the hole.
 - The settings, the printed summary and the files' format. The test of the saved files, test/pictures.py, needs Python 3.
