@@ -1,5 +1,8 @@
 # Notes
 
+## Open question
+- Should `--watch` be able to name a spot that isn't in clear sight? Its ticket allows any place, but rule 10 forbids sending the audience to such a spot, so for now that's a wrong setting. At eye level this rules out the very top, and anything else above about latitude 70. Watching the nearest cell in clear sight instead would count down at a place that the performer didn't name.
+
 ## Rules that always hold
 1. Liquid is counted in whole units, and leaves only by evaporating or dripping. None appears from nowhere.
 2. No cell ever holds less than nothing.
@@ -12,7 +15,8 @@
 9. Whatever the settings, the chart's line about repeating colors and each frame's line about its scale are whole on the page, and touch no other words and no picture.
 10. The audience is never told to watch a spot that isn't in clear sight from their seat.
 11. A color that the countdown names is the one that the watched spot shows from the seat at that moment. A frame's marker stands on its watched spot's color, unless the film is off the scale.
-12. A seat changes nothing about the bubble: its liquid, and when and where it pops.
+12. Neither a seat nor a chosen spot changes anything about the bubble: its liquid, and when and where it pops.
+13. With `--watch`, every arrow of a run points at the same cell.
 
 ## Other rules
 - A run first removes the frames and the chart of an earlier run in the same folder, and nothing else. It knows them by their names and their first lines. Anything else with such a name, even a link, is kept, and the run is refused.
@@ -31,7 +35,9 @@
 - A bubble that outlasts the time limit is reported as still whole, with no ring, and the command exits with 0.
 - Without a seat, the watched spot is the thinnest one, seen face on.
 - A cell at exactly 70° or 90° from the seat is in the nearer zone, despite rounding. The view from the seat rings the hole unless it's on the far side.
-- If several cells in clear sight look equally thin, the hole is watched, even where rounding has it lose by less than a billionth of a nanometer. Otherwise it's the first in the grid.
+- With `--watch`, the watched spot is the cell whose middle is nearest that place, from the first step to the pop. Of cells that are equally near as the computer rounds it, it's the first in the grid.
+- Whether `--watch` is in clear sight goes by that cell's middle, and not by the place as it's written. So near 70° from the seat, it can depend on `--detail`.
+- Without `--watch`, if several cells in clear sight look equally thin, the hole is watched, even where rounding has it lose by less than a billionth of a nanometer. Otherwise it's the first in the grid.
 - The arrow is only in views from the seat. It stays on the bubble, and covers neither the watched spot nor the middle of the hole, though it may cross the ring.
 - The pictures give the seat's latitude and longitude in their bottom row, neither rounded nor wrapped around: -270 stays -270.
 - The countdown leaves out any color that the watched spot had at no step, or had only after a thinner color.
