@@ -9,21 +9,8 @@ const least_clear_facing = 0.3420201433256687
 // More than rounding can change a cosine, or a thickness in nanometers.
 const rounding = 1e-9
 
-// The place on the bubble that faces the audience, written as LATITUDE,LONGITUDE.
+// The place on the bubble that faces the audience.
 pub data Seat { place: Place }
-
-pub Seat is Shown {
-  fn text(self) -> Text { "{@place.latitude},{@place.longitude}" }
-}
-
-pub Seat is FromText {
-  misfit = "must be two numbers, as in -20,0: latitude (-90 to 90) and longitude (-360 to 360)"
-
-  fn read(text: Str) -> Seat? {
-    [latitude, longitude] = text.split(',').list() else return none
-    Seat { place: try sphere.read_place(latitude, longitude) }
-  }
-}
 
 pub table Zone | phrase: Str {
   clear        | "in clear sight"

@@ -23,7 +23,7 @@ data Options {
   breaking: Nanometers = 10,     // the film fails below this thickness
   puffs: Puffs,                  // blow on it: SECONDS,LATITUDE,LONGITUDE,HEADING,STRENGTH
   still: Bool,                   // leave out the three puffs that it gets if there's no --puff
-  seat: Seat?,                   // show it from the audience's seat: 0,0 is eye level
+  seat: Place?,                  // show it from the audience's seat: 0,0 is eye level
   interval: Interval = 1s,       // the time between frames
   time_limit: Interval = 2m,     // stop here if it hasn't popped
   detail: Detail = 6,            // how fine the grid is
@@ -58,8 +58,9 @@ fn main() -> u8 {
   options = cli.read<Options>("bubble") catch e { return cli.report(e) }
   schedule = Schedule { between_frames: options.interval, time_limit: options.time_limit }
   grid = Grid(options.detail)
+  seat = options.seat.map(place => Seat { place })
   folder = options.folder.path()
-  summary = show.perform(folder, grid, options.recipe(), schedule, options.seat) catch e {
+  summary = show.perform(folder, grid, options.recipe(), schedule, seat) catch e {
     return io.report(1, "bubble: {e}")
   }
 

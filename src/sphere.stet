@@ -10,6 +10,19 @@ pub type Degrees = F64 where -360 <= it <= 360
 // right.
 pub data Place { latitude: Latitude, longitude: Degrees }
 
+pub Place is Shown {
+  fn text(self) -> Text { "{@latitude},{@longitude}" }
+}
+
+pub Place is FromText {
+  misfit = "must be two numbers, as in -20,0: latitude (-90 to 90) and longitude (-360 to 360)"
+
+  fn read(text: Str) -> Place? {
+    [latitude, longitude] = text.split(',').list() else return none
+    read_place(latitude, longitude)
+  }
+}
+
 pub fn read_place(latitude: Str, longitude: Str) -> Place? {
   Place {
     latitude: try Latitude.of(try latitude.trim().to_float()),
