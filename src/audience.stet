@@ -9,8 +9,10 @@ const least_clear_facing = 0.3420201433256687
 // More than rounding can change a cosine, or a thickness in nanometers.
 const rounding = 1e-9
 
-// The place on the bubble that faces the audience.
-pub data Seat { place: Place }
+pub data Seat {
+  place: Place,             // The place on the bubble that faces the audience.
+  fixed_cell: Int? = none,  // The cell that they watch throughout, if the performer chose one.
+}
 
 pub table Zone | phrase: Str {
   clear        | "in clear sight"
@@ -27,12 +29,27 @@ pub fn zone_at(facing: F64) -> Zone {
 
 pub fn Seat.zone_of(self, point: Vector) -> Zone { zone_at(point.dot(@place.point())) }
 
-// The cell in clear sight that looks thinnest, or with no seat, the thinnest of all.
+// This seat, with its watch fixed on the cell nearest `place`. It's none if that cell isn't in
+// clear sight.
+pub fn Seat.watching(self, grid: Grid, place: Place) -> Seat? {
+  centers = grid.finest().centers
+  point = place.point()
+  cell = centers.find_max_by(center => center.dot(point)) else panic("a grid has cells")
+  if @zone_of(centers[cell]) != :clear { return none }
+  Seat { place: @place, fixed_cell: cell }
+}
+
+// The seat's fixed cell, or else the cell in clear sight that looks thinnest. With no seat, it's
+// the thinnest of all.
 pub fn watched_spot(grid: Grid, bubble: Bubble, seat: Seat?) -> Spot {
   claim if seat is none { identical(result, bubble.thinnest()) }
   claim if seat is some(chosen) {
     eye = chosen.place.point()
-    is_watched(result, grid.finest().centers, bubble.thicknesses(), bubble.hole, eye)
+    if chosen.fixed_cell is some(cell) {
+      result.cell == cell and is_seen(result, grid.finest().centers, bubble.thicknesses(), eye)
+    } else {
+      is_watched(result, grid.finest().centers, bubble.thicknesses(), bubble.hole, eye)
+    }
   }
 
   // Nobody is told to watch a cell that's out of clear sight. This is the cosine of 70.000003°.
@@ -41,10 +58,28 @@ pub fn watched_spot(grid: Grid, bubble: Bubble, seat: Seat?) -> Spot {
   }
 
   chosen = seat else return bubble.thinnest()
-  thinnest_in_sight(grid.finest().centers, bubble.thicknesses(), bubble.hole, chosen.place.point())
+  centers = grid.finest().centers
+  eye = chosen.place.point()
+  if chosen.fixed_cell is some(cell) { return fixed_spot(centers, bubble.thicknesses(), cell, eye) }
+  thinnest_in_sight(centers, bubble.thicknesses(), bubble.hole, eye)
 }
 
-// The spot has its cell's real thickness and angle, is in clear sight, and nothing there beats it.
+fn fixed_spot(centers: [Vector], thicknesses: [F64], cell: Int, eye: Vector) -> Spot {
+  require zone_at(centers[cell].dot(eye)) == :clear
+
+  Spot { cell, nanometers: thicknesses[cell], facing: centers[cell].dot(eye) }
+}
+
+// The spot has its cell's real thickness and angle, and is in clear sight.
+spec fn is_seen(spot: Spot, centers: [Vector], thicknesses: [F64], eye: Vector) -> Bool {
+  0 <= spot.cell < centers.size
+    and spot.cell < thicknesses.size
+    and identical(spot.nanometers, thicknesses[spot.cell])
+    and identical(spot.facing, centers[spot.cell].dot(eye))
+    and zone_at(spot.facing) == :clear
+}
+
+// That, and nothing in clear sight beats it.
 spec fn is_watched(
   spot: Spot,
   centers: [Vector],
@@ -52,10 +87,8 @@ spec fn is_watched(
   hole: Int?,
   eye: Vector,
 ) -> Bool {
-  0 <= spot.cell < centers.size <= thicknesses.size
-    and identical(spot.nanometers, thicknesses[spot.cell])
-    and identical(spot.facing, centers[spot.cell].dot(eye))
-    and zone_at(spot.facing) == :clear
+  centers.size <= thicknesses.size
+    and is_seen(spot, centers, thicknesses, eye)
     and every cell, center in centers {
       other = Spot { cell, nanometers: thicknesses[cell], facing: center.dot(eye) }
       if zone_at(other.facing) == :clear { not (rank(other, hole) < rank(spot, hole)) }

@@ -80,3 +80,41 @@ test "a hole in clear sight isn't watched if another cell looks thinner" {
   bubble = uneven(grid, ordinary, [14, 99, 16, 99, 99, 99, 99, 99, 99, 99, 99, 99])
   expect bubble.hole == 0 and watched_spot(grid, bubble, seat_at(90, 0)).cell == 2
 }
+
+test "the nearest cell is watched, whatever the film, unless it's out of clear sight" (
+  eye: Place,
+  place: Place,
+  film: [u8; 42],
+) {
+  (grid, seat) = (Grid(each(0, 1)), Seat { place: eye })
+  angles = grid.finest().centers.map(center => degrees_from(seat, center))
+  gaps = grid.finest().centers.map(center => degrees_from(Seat { place }, center))
+  cells = List.filled_by(gaps.size, cell => cell)
+  nearest = cells.filter(cell => gaps.all(gap => gaps[cell] <= gap + 1e-6))
+  watching = seat.watching(grid, place) else {
+    expect nearest.any(cell => angles[cell] > 70)
+    return
+  }
+
+  bubble = uneven(grid, ordinary, film[..angles.size].map(nanometers => Int(nanometers)))
+  spot = watched_spot(grid, bubble, watching)
+  expect nearest.has(spot.cell) and angles[spot.cell] <= 70 + 1e-6
+  expect spot.cell == watched_spot(grid, Bubble(grid, ordinary), watching).cell
+  expect spot.nanometers == F64(film[spot.cell])
+  expect spot.apparent_thickness().is_near(looks(spot.nanometers, angles[spot.cell]), 1e-9)
+}
+
+test "latitude 90 is the very top from any seat, and can be watched from up to 70° away" {
+  grid = Grid(each(0, 3))
+  top = Place { latitude: 90, longitude: each(0.0, -215.0) }
+  longitude = each(0.0, 140.0, -360.0)
+  expect seat_at(each(20.0, 55.0, 90.0), longitude).watching(grid, top)?.fixed_cell == 0
+  expect seat_at(each(19.999999, 0.0, -90.0), longitude).watching(grid, top) is none
+}
+
+// The top is the nearest cell to both places, which are 62° and 85° from their seats.
+test "clear sight goes by the nearest cell's middle, and not by the place that's named" {
+  grid = Grid(0)
+  expect seat_at(0, 0).watching(grid, Place { latitude: 62, longitude: 0 }) is none
+  expect seat_at(20, 0).watching(grid, Place { latitude: 75, longitude: 180 })?.fixed_cell == 0
+}

@@ -57,6 +57,18 @@ test "a color at the rim or on the far side gives no warning" {
   expect countdown.sightings.is_empty()
 }
 
+// The top is 70° from this seat. The rest of the film looks thinner, and some of it silver.
+test "a fixed spot gives the only warnings, by its own angle, and none as it thickens again" {
+  grid = Grid(0)
+  var countdown = Countdown(Seat { ..seat_at(20, 0), fixed_cell: 0 })
+  for nanometers in [800, 560, 400, 233, 330, 560] {
+    countdown.watch(grid, spotted(grid, ordinary, 0, nanometers, elsewhere: 80))
+  }
+
+  seen = countdown.sightings.map(sighting => (sighting.warning, sighting.spot.nanometers))
+  expect seen == [(:magenta, 560), (:gold, 233)]
+}
+
 pub fn is_named_for(warning: Warning, seen: Color) -> Bool {
   (r, g, b) = (Int(seen.red()), Int(seen.green()), Int(seen.blue()))
   match warning {
