@@ -24,10 +24,11 @@ data Options {
   puffs: Puffs,                  // blow on it: SECONDS,LATITUDE,LONGITUDE,HEADING,STRENGTH
   still: Bool,                   // leave out the three puffs that it gets if there's no --puff
   seat: Place?,                  // show it from the audience's seat: 0,0 is eye level
+  watch: Place?,                 // count down at this place, in clear sight of --seat
   interval: Interval = 1s,       // the time between frames
   time_limit: Interval = 2m,     // stop here if it hasn't popped
   detail: Detail = 6,            // how fine the grid is
-}
+} where watch is none or seat is not none, "--watch needs --seat"
 
 Options is cli.Cli {
   folder as "FOLDER",
@@ -36,7 +37,8 @@ Options is cli.Cli {
   evaporation as "--evaporation NM",
   breaking as "--breaking NM",
   puffs as "--puff PUFF",
-  seat as "--seat LATITUDE,LONGITUDE"
+  seat as "--seat LATITUDE,LONGITUDE",
+  watch as "--watch LATITUDE,LONGITUDE"
 }
 
 fn Options.recipe(self) -> Recipe {
@@ -50,6 +52,15 @@ fn Options.recipe(self) -> Recipe {
   }
 }
 
+fn Options.chosen_seat(self, grid: Grid) -> Seat? {
+  seat = Seat { place: try @seat }
+  place = @watch else return seat
+  seat.watching(grid, place) else fail cli.invalid(
+    "bubble",
+    "--watch must be in clear sight, but its nearest cell is more than 70° from --seat",
+  )
+}
+
 // A run is one performance, so its claims about frames cover all that the program saves.
 claim never uses files except [show.perform]
 claim before show.perform(_, _, _, _, _) { show.perform never called }
@@ -58,7 +69,7 @@ fn main() -> u8 {
   options = cli.read<Options>("bubble") catch e { return cli.report(e) }
   schedule = Schedule { between_frames: options.interval, time_limit: options.time_limit }
   grid = Grid(options.detail)
-  seat = options.seat.map(place => Seat { place })
+  seat = options.chosen_seat(grid) catch e { return cli.report(e) }
   folder = options.folder.path()
   summary = show.perform(folder, grid, options.recipe(), schedule, seat) catch e {
     return io.report(1, "bubble: {e}")

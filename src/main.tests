@@ -599,3 +599,44 @@ test "a film that pops at once has no warning colors from the seat" with scenari
     expect_seated_show(command, 1, place, [], summary)
   })
 }
+
+test "a wrong --watch is refused with the reason, and the folder is left as it was" with scenarios {
+  with_tool(() => {
+    expect run_command("show --detail 0 --thickness 9").exit_code == 0
+    earlier = [saved("frame-0000.svg"), saved("chart.svg")]
+
+    ranges = "latitude (-90 to 90) and longitude (-360 to 360)"
+    for (settings, reason) in [
+      ("--watch 60,0", "--watch needs --seat"),
+      ("--seat 0,0 --watch 30,361", ranges),
+      ("--seat 0,0 --watch -90.1,0", ranges),
+      ("--seat 0,0 --watch 30", ranges),
+      ("--seat 0,0 --watch 30,0,0", ranges),
+      ("--seat 0,0 --watch nan,0", ranges),
+      ("--seat 0,0 --watch 90,0", "more than 70° from --seat"),
+      ("--seat 0,0 --watch 0,180", "more than 70° from --seat"),
+    ] {
+      ran = run_command("show --detail 0 {settings}")
+      expect ran.exit_code == 2 and ran.stdout == ""
+      expect ran.stderr.contains("--watch") and ran.stderr.contains(reason)
+      expect [saved("frame-0000.svg"), saved("chart.svg")] == earlier
+      expect read_file("show/frame-0001.svg") is none
+    }
+  })
+}
+
+test "a chosen spot changes neither the summary, the film nor the rings" with scenarios {
+  set_time_limit(120s)
+  with_tool(() => {
+    command = "show --detail 2 --interval 1h --evaporation 200 --puff 1,70,0,180,6"
+    summary = run_command(command).stdout
+    expect run_command("{command} --seat 30,0").exit_code == 0
+    usual = Drawing(saved("frame-0001.svg"))
+    for place in ["90,360", "-20,-360"] {
+      ran = run_command("{command} --seat 30,0 --watch {place}")
+      expect ran.stdout.starts_with("{summary}From the seat:\n")
+      pop = Drawing(saved("frame-0001.svg"))
+      expect pop.images[..3] == usual.images[..3] and pop.hole_rings == usual.hole_rings
+    }
+  })
+}
