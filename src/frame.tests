@@ -9,6 +9,7 @@ import ./samples {
   about_the_arrows_scale, about_the_scale, about_the_wordiest_seat, ordinary, seat_at,
   wordiest_seat,
 }
+import ./sphere { Vector }
 
 fn darkest_pixel(image: Image) -> (Int, Int) {
   var darkest = (0, 0), least = Int.max_value()
@@ -160,6 +161,19 @@ test "a seat's views are from there, from above and from the far side, and ring 
   }
 }
 
+fn expect_watched(seen: Drawing, seat: Seat, center: Vector, nanometers: Int) {
+  angle = degrees_from(seat, center)
+  (view, strip) = (seen.images[0], seen.images[3])
+  patch = Patch { nanometers: F64(nanometers), facing: angle.to_radians().cos() }
+  spot = view.position_of(center, seat.place)
+  expect seen.arrows is [arrow] and arrow.points_at(spot) and not arrow.covers(spot)
+  expect view.shows(spot.x.floor().to_int_clamped(), spot.y.floor().to_int_clamped(), patch)
+
+  marker = seen.label("watched spot: {nanometers} nm").x
+  expect seen.lines_in(:bright) == [marker] and marker == seen.label("{nanometers}").x
+  for y in strip.top..strip.top + strip.height { expect strip.shows(marker, y, patch) }
+}
+
 // The bottom is thinner still, and out of sight.
 test "the arrow and the marker are at the watched spot's color, wherever it is in clear sight" {
   set_time_limit(120s)
@@ -173,16 +187,24 @@ test "the arrow and the marker are at the watched spot's color, wherever it is i
     film[cell] = nanometers
     film[1] = if cell % 3 == 0 { 0 } else { 20 }
     seen = Drawing(cameras.draw(grid, uneven(grid, ordinary, film)))
+    expect_watched(seen, seat, center, nanometers)
+  }
+}
 
-    (view, strip) = (seen.images[0], seen.images[3])
-    patch = Patch { nanometers: F64(nanometers), facing: angle.to_radians().cos() }
-    spot = view.position_of(center, seat.place)
-    expect seen.arrows is [arrow] and arrow.points_at(spot) and not arrow.covers(spot)
-    expect view.shows(spot.x.floor().to_int_clamped(), spot.y.floor().to_int_clamped(), patch)
-
-    marker = seen.label("watched spot: {nanometers} nm").x
-    expect seen.lines_in(:bright) == [marker] and marker == seen.label("{nanometers}").x
-    for y in strip.top..strip.top + strip.height { expect strip.shows(marker, y, patch) }
+// The fixed cell is the thickest, and in every third frame the bottom has failed.
+test "the arrow and the marker are at a fixed spot's color, though others look thinner" {
+  set_time_limit(120s)
+  (grid, seat) = (Grid(1), seat_at(20, 30))
+  for cell, center in grid.finest().centers {
+    angle = degrees_from(seat, center)
+    if angle > 70.001 { continue }
+    nanometers = [100, 200, 300, 500][cell % 4]
+    var film = List.filled(42, nanometers * 2 / 3)
+    film[cell] = nanometers
+    film[1] = if cell % 3 == 0 { 0 } else { 20 }
+    cameras = Cameras(grid, seat.watching(grid, sphere.place_of(center)))
+    seen = Drawing(cameras.draw(grid, uneven(grid, ordinary, film)))
+    expect_watched(seen, seat, center, nanometers)
   }
 }
 

@@ -1,5 +1,6 @@
 // These tests run the real main on a simulated machine.
 import server/scenarios { check_concurrent, read_file, run_command, write_file }
+import ./audience { degrees_from }
 import ./bubble { Bubble }
 import ./drawing { Drawing }
 import ./samples {
@@ -638,5 +639,160 @@ test "a chosen spot changes neither the summary, the film nor the rings" with sc
       pop = Drawing(saved("frame-0001.svg"))
       expect pop.images[..3] == usual.images[..3] and pop.hole_rings == usual.hole_rings
     }
+  })
+}
+
+// Checks a run as expect_seated_show does, and that every arrow is at the cell nearest `watch`,
+// which ends up `nanometers` thick.
+fn expect_watched_show(
+  detail: Detail,
+  settings: Str,
+  seat: Str,
+  watch: Str,
+  frames: Int,
+  nanometers: Int,
+  summary: Str,
+) {
+  eye = Place.read(seat) else panic("it isn't a place")
+  place = Place.read(watch) else panic("it isn't a place")
+  command = "show --detail {detail} {settings} --seat {seat} --watch {watch}"
+  faced = "latitude {eye.latitude}°, longitude {eye.longitude}°"
+  on_colors: List<Text> = if summary.contains("Magenta") {
+    ["{colors_repeat} {start_at_magenta}"]
+  } else {
+    []
+  }
+
+  expect_seated_show(command, frames, faced, on_colors, summary)
+
+  grid = Grid(detail)
+  center = grid.finest().centers.min_by(other => degrees_from(Seat { place }, other))
+    else panic("a grid has cells")
+  for number in 0..frames {
+    frame = Drawing(saved("frame-{number.zero_pad(4)}.svg"))
+    expect frame.arrows[0].points_at(frame.images[0].position_of(center, eye))
+    if number == frames - 1 {
+      expect frame.lines_in(:bright) == [frame.label("watched spot: {nanometers} nm").x]
+    }
+  }
+
+  chart = Drawing(saved("chart.svg"))
+  for at, arrow in chart.arrows {
+    expect arrow.points_at(chart.images[1 + at].position_of(center, eye))
+  }
+
+  expect chart.label("{nanometers} nm").x == chart.images[chart.images.size - 1].middle().0
+}
+
+test "a chosen spot stays put while the liquid swirls past" with scenarios {
+  with_tool(() => {
+    settings = "--interval 10s"
+    summary = """
+      Popped after 22.84 s (step 1142), at latitude 82°, longitude 0°.
+      Saved 4 frames and chart.svg. The last is frame-0003.svg.
+      Liquid, in attoliters:
+        at the start      21,964,869,444,000
+        evaporated         5,733,458,492,460
+        dripped              196,799,949,867
+        in the film       16,034,611,001,673
+      From the seat:
+        Magenta: 12.12 s left, 542 nm
+        Yellow: 9.56 s left, 449 nm
+        Blue: 3.02 s left, 323 nm
+        Gold: 1.78 s left, 216 nm
+        Silver: 0.76 s left, 117 nm
+        The hole opens at the rim.
+      """
+    expect_watched_show(4, settings, "0,0", "60,10", 4, 59, summary)
+  })
+}
+
+test "the very top can be chosen, and is watched as the hole opens in it" with scenarios {
+  with_tool(() => {
+    settings = "--still --interval 10s"
+    summary = """
+      Popped after 21.92 s (step 1096), at the very top.
+      Saved 4 frames and chart.svg. The last is frame-0003.svg.
+      Liquid, in attoliters:
+        at the start      21,886,362,283,800
+        evaporated         5,482,846,414,434
+        dripped              129,836,289,738
+        in the film       16,273,679,579,628
+      From the seat:
+        Magenta: 19.58 s left, 540 nm
+        Yellow: 17.92 s left, 447 nm
+        Blue: 15.16 s left, 322 nm
+        Gold: 12.08 s left, 217 nm
+        Silver: 7.98 s left, 118 nm
+        The hole opens in clear sight.
+      """
+    expect_watched_show(3, settings, "30,0", "90,0", 4, 9, summary)
+  })
+}
+
+test "a chosen spot isn't measured from the seat, and its longitude wraps around" with scenarios {
+  with_tool(() => {
+    settings = "--time-limit 10s --interval 5s"
+    summary = """
+      Still whole after 10.00 s (step 500). Raise --time-limit to follow it further.
+      Saved 3 frames and chart.svg. The last is frame-0002.svg.
+      Liquid, in attoliters:
+        at the start      21,886,362,283,800
+        evaporated         2,501,298,546,720
+        dripped                            0
+        in the film       19,385,063,737,080
+      From the seat:
+        Magenta: at 4.18 s, 514 nm
+        Yellow: at 6.10 s, 426 nm
+        Blue: at 9.24 s, 307 nm
+      """
+    expect_watched_show(3, settings, "12.5,140", "62.5,-215", 3, 286, summary)
+  })
+}
+
+test "a chosen spot on the underside gives no warning" with scenarios {
+  with_tool(() => {
+    settings = "--still --interval 10s"
+    summary = """
+      Popped after 21.92 s (step 1096), at the very top.
+      Saved 4 frames and chart.svg. The last is frame-0003.svg.
+      Liquid, in attoliters:
+        at the start      21,886,362,283,800
+        evaporated         5,482,846,414,434
+        dripped              129,836,289,738
+        in the film       16,273,679,579,628
+      From the seat:
+        No warning colors.
+        The hole opens on the far side.
+      """
+    expect_watched_show(3, settings, "-20,0", "-45,20", 4, 771, summary)
+  })
+}
+
+test "at the pop, the ring goes to the top, and the arrow stays on the chosen spot" with scenarios {
+  with_tool(() => {
+    settings = "--still --thickness 400 --interval 10s"
+    summary = """
+      Popped after 17.60 s (step 880), at the very top.
+      Saved 3 frames and chart.svg. The last is frame-0002.svg.
+      Liquid, in attoliters:
+        at the start      12,329,848,596,000
+        evaporated         4,340,106,705,756
+        dripped                            0
+        in the film        7,989,741,890,244
+      From the seat:
+        Magenta: 17.60 s left, 400 nm
+        Yellow: 14.42 s left, 341 nm
+        Blue: 8.98 s left, 246 nm
+        Gold: 4.06 s left, 165 nm
+        The hole opens in clear sight.
+      """
+    expect_watched_show(2, settings, "40,30", "42,33", 3, 105, summary)
+
+    pop = Drawing(saved("frame-0002.svg"))
+    (x, y) = pop.images[0].middle()
+    expect pop.hole_rings[0] == (x, y - 222)  // The top is 50° up a view whose radius is 290.
+    tip = pop.arrows[0].corners[0]
+    expect (tip.x - F64(x)).hypot(tip.y - F64(y)) < 50
   })
 }
