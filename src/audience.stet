@@ -32,11 +32,21 @@ pub fn Seat.zone_of(self, point: Vector) -> Zone { zone_at(point.dot(@place.poin
 // This seat, with its watch fixed on the cell nearest `place`. It's none if that cell isn't in
 // clear sight.
 pub fn Seat.watching(self, grid: Grid, place: Place) -> Seat? {
+  spec nearest = nearest_cell(grid.finest().centers, place.point())
+  claim (result is not none) == (@zone_of(grid.finest().centers[nearest]) == :clear)
+  claim if result is some(seat) { identical(seat.place, @place) and seat.fixed_cell == nearest }
+
   centers = grid.finest().centers
-  point = place.point()
-  cell = centers.find_max_by(center => center.dot(point)) else panic("a grid has cells")
+  cell = nearest_cell(centers, place.point())
   if @zone_of(centers[cell]) != :clear { return none }
   Seat { place: @place, fixed_cell: cell }
+}
+
+fn nearest_cell(centers: [Vector], point: Vector) -> Int {
+  claim 0 <= result < centers.size
+  claim every center in centers { not (center.dot(point) > centers[result].dot(point)) }
+
+  centers.find_max_by(center => center.dot(point)) else panic("a grid has cells")
 }
 
 // The seat's fixed cell, or else the cell in clear sight that looks thinnest. With no seat, it's

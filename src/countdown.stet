@@ -42,6 +42,10 @@ pub type Countdown { pub readonly seat: Seat?, pub readonly sightings: List<Sigh
   }
   // Each spot is in clear sight.
   claim every seen in @sightings { audience.zone_at(seen.spot.facing) == :clear }
+  // If the seat has a fixed cell, each spot is that one.
+  claim if @seat?.fixed_cell is some(cell) {
+    every seen in @sightings { seen.spot.cell == cell }
+  }
 
 pub fn Countdown.new(seat: Seat? = none) -> Countdown { Countdown { seat, sightings: [] } }
 

@@ -53,6 +53,9 @@ fn Options.recipe(self) -> Recipe {
 }
 
 fn Options.chosen_seat(self, grid: Grid) -> Seat? {
+  // --watch is never ignored, and nothing is refused or fixed without it.
+  claim if succeeds { (result?.fixed_cell is none) == (@watch is none) } else { @watch is not none }
+
   seat = Seat { place: try @seat }
   place = @watch else return seat
   seat.watching(grid, place) else fail cli.invalid(
@@ -64,6 +67,13 @@ fn Options.chosen_seat(self, grid: Grid) -> Seat? {
 // A run is one performance, so its claims about frames cover all that the program saves.
 claim never uses files except [show.perform]
 claim before show.perform(_, _, _, _, _) { show.perform never called }
+
+// A spot that's out of clear sight is refused before the folder is touched.
+claim before show.perform(_, on, _, _, seat) {
+  if seat is some(chosen) and chosen.fixed_cell is some(cell) {
+    chosen.zone_of(on.finest().centers[cell]) == :clear
+  }
+}
 
 fn main() -> u8 {
   options = cli.read<Options>("bubble") catch e { return cli.report(e) }

@@ -8,6 +8,7 @@ import ./frame { Cameras }
 import ./grid { Grid }
 import ./recipe { Recipe }
 import ./svg
+import ./view { View }
 import ./words
 
 const chart_name = "chart.svg"
@@ -50,7 +51,12 @@ pub fn perform(folder: Path, grid: Grid, recipe: Recipe, schedule: Schedule, sea
       and (shown.has_popped() or shown.age >= schedule.time_limit)
   }
 
-  // The seat has no part in making the bubble or in stepping it.
+  // If the seat has a fixed cell, every arrow points at it, in the frames and on the chart.
+  claim before View.point_at(spot: target) {
+    if seat?.fixed_cell is some(cell) { identical(target, grid.finest().centers[cell]) }
+  }
+
+  // The seat and its fixed cell have no part in making the bubble or in stepping it.
   claim before Bubble.new(on, made_by) { identical(on, grid) and identical(made_by, recipe) }
   claim before Bubble.step(_, on) { identical(on, grid) }
 
