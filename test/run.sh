@@ -11,6 +11,12 @@ expect_text() {
 expect_text out 'Popped after 1.00 s (step 50)'
 expect_text largest/chart.svg 'breaks below 10 nm'
 
+# The same bubble, watched at the very edge of clear sight.
+"$PROGRAM" watched --size 500 --thickness 10000 --evaporation 10000 --detail 7 \
+  --seat 20,-360 --watch 90,360 > out
+expect_text out 'Popped after 1.00 s (step 50)'
+expect_text watched/frame-0000.svg 'watched spot: 10000 nm'
+
 # The least liquid, draining fastest.
 "$PROGRAM" smallest --size 1 --thickness 2 --breaking 1 --syrupiness 0.01 --evaporation 0 > out
 expect_text out 'at the very top'
