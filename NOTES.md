@@ -38,7 +38,7 @@
 - With `--watch`, the watched spot is the cell whose middle is nearest that place, from the first step to the pop. Of cells that are equally near as the computer rounds it, it's the first in the grid.
 - Whether `--watch` is in clear sight goes by that cell's middle, and not by the place as it's written. So near 70° from the seat, it can depend on `--detail`.
 - Without `--watch`, if several cells in clear sight look equally thin, the hole is watched, even where rounding has it lose by less than a billionth of a nanometer. Otherwise it's the first in the grid.
-- The arrow is only in views from the seat. It stays on the bubble, and covers neither the watched spot nor the middle of the hole, though it may cross the ring.
+- The arrow is only in views from the seat. It stays on the bubble, and covers neither the watched spot nor the middle of the hole, though it may cross the ring. So at the pop it may come at a chosen spot from the other side.
 - The pictures give the seat's latitude and longitude in their bottom row, neither rounded nor wrapped around: -270 stays -270.
 - The countdown leaves out any color that the watched spot had at no step, or had only after a thinner color.
 - If the countdown has any color, the chart says that colors repeat, under the advice on which spot to watch and as large as it. If it has Magenta, that line also says to start there, even for a film that starts on magenta. That goes for a bubble that's still whole too.

@@ -29,6 +29,7 @@ The command also prints when and where the bubble popped, and where its liquid w
 | `--puff` | three puffs | `SECONDS,LATITUDE,LONGITUDE,HEADING,STRENGTH`, up to 100 times |
 | `--still` | | Leaves out the three default puffs |
 | `--seat` | | `LATITUDE,LONGITUDE`: shows the bubble and its countdown from the audience's seat |
+| `--watch` | | `LATITUDE,LONGITUDE`: keeps the arrow and the countdown at one place. Needs `--seat` |
 | `--interval` | 1s | The time between frames |
 | `--time-limit` | 2m | When to stop following a bubble that hasn't popped |
 | `--detail` | 6 | From 0 to 7. The grid has 40,962 cells at 6. Each level up has four times the cells, and takes up to ten times as long |
@@ -49,11 +50,21 @@ The usual countdown looks straight at the thinnest spot, mostly from overhead, w
 
 `--seat` is the place on the bubble that faces the audience: a latitude from -90 to 90 and a longitude from -360 to 360, as for a puff. `0,0` is eye level, and `-20,0` looks up from below. A cell is *in clear sight* up to 70° from that place, *at the rim* up to 90°, and *on the far side* beyond that.
 
-A film looks thinner at a slant. The *watched spot* is the cell in clear sight that looks thinnest, and the countdown goes by the color that it shows. Every thickness that's written is the real one.
+A film looks thinner at a slant. Unless you choose it, the *watched spot* is the cell in clear sight that looks thinnest, and the countdown goes by the color that it shows. Every thickness that's written is the real one.
 
 - **Each frame's** big view is from the seat, with a white arrow at the watched spot, and its scale is painted for that spot's angle. The small views are from above and from the far side.
 - **The chart's** countdown pictures are from the seat too, with the same arrow.
 - **The command** also prints that countdown. It and the chart say whether the hole opens in clear sight, at the rim or on the far side.
+
+## Choosing the spot to watch
+
+    tmp/main tmp/stalls --seat 0,0 --watch 60,10
+
+The spot that looks thinnest wanders. With `--watch`, the watched spot is the cell whose middle is nearest that place, from the first step to the pop. The arrows, each frame's scale and marker, and both countdowns follow it, by its own angle from the seat. The ring and the line about the hole still go by the hole. A spot far from the hole may give little warning, or none.
+
+The place has a puff's ranges and directions. It isn't measured from the seat, so `90,0` is always the very top.
+
+**That cell has to be in clear sight, or it's a wrong setting.** At eye level, `69,0` is about as high as you can go. To watch the very top, the seat needs a latitude of 20 or more.
 
 ## What's proved and what's tested
 
@@ -64,7 +75,8 @@ Proved, and where each proof stops:
 - **The folder.** A run locks the folder, if the disk has locks, before it removes or saves a picture. It removes only files that it has taken for an earlier run's pictures, and only before it saves one. Its saves are of the kind that refuses to replace a file. Knowing a picture by its name and first lines is only tested. So is that the lock lasts to the end, that all of an earlier run's pictures are gone, and that a power cut neither brings them back nor loses the new ones.
 - **The colors.** The function that paints both the chart and the bubble gives each pixel of film its color by the one color calculation, and leaves the rest clear. That each pixel is given the right thickness and angle, and that the numbers and markers stand at the right colors, is only tested, by reading the pictures back.
 - **The countdown.** Its colors come from thickest to thinnest, and none twice. Each holds the time, the watched spot and the film of one moment, when that spot looked to have a thickness in the color's range. With no seat, that's the thinnest spot and its real thickness. That a slanted spot shows the color that it's named for, finding the thinnest spot, catching each color's first moment, and the pictures and captions are only tested.
-- **The seat.** The watched spot is a cell in clear sight, with its real thickness, and no other cell there ranks ahead of it. The ranking itself (how thick a cell looks, with the hole first in a tie) is only tested. So are turning a seat into a direction, that clear sight reaches all the way to 70°, and where the rim ends. Whatever the seat, a run makes and steps its bubble with just the grid and the recipe that it was given. That the summary comes out the same is only tested.
+- **The seat.** The watched spot is a cell in clear sight, with its real thickness. Without `--watch`, no other cell there ranks ahead of it. The ranking itself (how thick a cell looks, with the hole first in a tie) is only tested. So are turning a seat into a direction, that clear sight reaches all the way to 70°, and where the rim ends. Whatever the seat and the chosen spot, a run makes and steps its bubble with just the grid and the recipe that it was given. That the summary comes out the same is only tested.
+- **The chosen spot.** No cell's middle is nearer the place, as worked out in floating point. It's accepted exactly when that cell is in clear sight, and otherwise no file is touched. Every arrow of the run is aimed at that one cell, and each color in the countdown is that cell's, at its own angle from the seat. Reading the place and turning it into a direction are only tested, and so is where on the page an arrow is drawn.
 - **The line about repeating colors.** One is chosen exactly when the countdown has a color. It says to start at magenta exactly when the countdown has magenta, which is then its first color. Its full wording, and putting it on the chart, are only tested.
 
 Checked at run time, wherever the compiler can't rule it out: no cell holds less than nothing, no count overflows, and a bubble is stepped on a grid with as many cells as it has.
