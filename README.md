@@ -68,22 +68,36 @@ The place has a puff's ranges and directions. It isn't measured from the seat, s
 
 ## What's proved and what's tested
 
+The proofs cover the parts of a run, and not every link between them. **That your settings are read rightly and reach each part is only tested.** That includes handing the seat and the chosen spot to the frames and the countdown. What ends up on the page or in the summary is only tested too. Below, "thinner" and "nearer" are as the computer rounds them.
+
 Proved, and where each proof stops:
-- **The liquid.** The film starts at the chosen thickness. What's in it, plus what has evaporated and dripped, is always exactly what it began with, and what has left never comes back. Moving liquid changes only the two cells concerned, and drying or dripping only the one. Only the lower half drips. How much moves and dries, and how much the underside can hold, is only tested.
-- **The pop.** The bubble has popped exactly when some cell is below the breaking thickness, and it takes no step after that. Its hole is in such a cell, and no other failed cell's thickness, worked out in floating point, is less. The rounding of that is only tested, and so is the choice among cells that dry up in the same step. Putting the ring and the words on that cell is only tested too, with a hole in each cell of a coarse grid.
-- **The frames.** They're numbered 0, 1, 2 and so on, a higher number shows a later step, and none is saved after one of a popped bubble. If a run finishes, its last frame is of the pop, unless the time limit came first. That the files' names sort as their numbers do, which steps get a frame, and that a run does finish are only tested.
-- **The folder.** A run locks the folder, if the disk has locks, before it removes or saves a picture. It removes only files that it has taken for an earlier run's pictures, and only before it saves one. Its saves are of the kind that refuses to replace a file. Knowing a picture by its name and first lines is only tested. So is that the lock lasts to the end, that all of an earlier run's pictures are gone, and that a power cut neither brings them back nor loses the new ones.
-- **The colors.** The function that paints both the chart and the bubble gives each pixel of film its color by the one color calculation, and leaves the rest clear. That each pixel is given the right thickness and angle, and that the numbers and markers stand at the right colors, is only tested, by reading the pictures back.
-- **The countdown.** Its colors come from thickest to thinnest, and none twice. Each holds the time, the watched spot and the film of one moment, when that spot looked to have a thickness in the color's range. With no seat, that's the thinnest spot and its real thickness. That a slanted spot shows the color that it's named for, finding the thinnest spot, catching each color's first moment, and the pictures and captions are only tested.
-- **The seat.** The watched spot is a cell in clear sight, with its real thickness. Without `--watch`, no other cell there ranks ahead of it. The ranking itself (how thick a cell looks, with the hole first in a tie) is only tested. So are turning a seat into a direction, that clear sight reaches all the way to 70°, and where the rim ends. Whatever the seat and the chosen spot, a run makes and steps its bubble with just the grid and the recipe that it was given. That the summary comes out the same is only tested.
-- **The chosen spot.** No cell's middle is nearer the place, as worked out in floating point. It's accepted exactly when that cell is in clear sight, and otherwise no file is touched. Every arrow of the run is aimed at that one cell, and each color in the countdown is that cell's, at its own angle from the seat. Reading the place and turning it into a direction are only tested, and so is where on the page an arrow is drawn.
-- **The line about repeating colors.** One is chosen exactly when the countdown has a color. It says to start at magenta exactly when the countdown has magenta, which is then its first color. Its full wording, and putting it on the chart, are only tested.
+- **The liquid.** The film starts at the chosen thickness. What's in it, plus what has evaporated and dripped, is always exactly what it began with, and what has left never comes back. Moving liquid changes only the two cells concerned, and drying or dripping only the one. Only the lower half drips.
+  - Only tested: how much moves and dries, and how much the underside can hold.
+- **The pop.** The bubble has popped exactly when some cell is below the breaking thickness, and it takes no step after that. Its hole is in such a cell, and no other failed cell is thinner.
+  - Only tested: the choice among cells that dry up in the same step.
+- **The frames.** A run numbers its frames 0, 1, 2 and so on, in the order of their steps, and saves none after the pop's. If it finishes, its last frame is of the pop, unless the time limit came first.
+  - Only tested: which steps get a frame, that the files' names sort in order, and that a run does finish.
+- **The folder.** A run takes a lock, if the disk has locks, before it removes or saves a picture. It removes only files that it takes for an earlier run's pictures, and does so before it saves any. No save replaces a file.
+  - Only tested: that the lock keeps a second run out, that an earlier run's pictures are told from your own files and all removed, and that a power cut neither brings them back nor loses the new ones.
+  - The lock doesn't help if you remove or rename the folder during a run. A second run can then start, and the two bubbles' frames get mixed (see REVIEWS.md).
+- **The colors.** The chart and the bubble are painted by one color calculation, which gives every pixel of film its color.
+  - Only tested: that each pixel is given the right thickness and angle.
+- **The countdown.** Its colors come from thickest to thinnest, and none twice. Each is from a moment when the watched spot looked as thick as that color calls for.
+  - Only tested: that no color is missed, that it's the color's first moment, that the spot really shows the color that's named, and finding the thinnest spot when there's no seat.
+- **The seat.** The watched spot is a cell in clear sight, and its thickness is the real one. Without `--watch`, no other cell in clear sight looks thinner. Neither the seat nor the chosen spot has any part in making the bubble or moving it on.
+  - Only tested: the formula for how thick a cell looks, that the hole wins a tie, that clear sight reaches all the way to 70°, and where the rim ends.
+- **The chosen spot.** No cell's middle is nearer the place than the chosen cell's. That cell is accepted exactly when it's in clear sight. Once it's chosen, no arrow is aimed at any other cell, and a countdown that's given it follows that cell alone, at its own angle from the seat.
+  - Only tested: that a refused spot stops the run and leaves the folder as it was.
+- **The line about repeating colors.** There's such a line exactly when the countdown has a color. It says to start at magenta exactly when the countdown has magenta, which is then its first color.
+  - Only tested: its full wording.
+  - It says that this magenta comes straight after a deep blue, which isn't always so. A chosen spot may turn magenta twice, or without ever being blue.
 
 Checked at run time, wherever the compiler can't rule it out: no cell holds less than nothing, no count overflows, and a bubble is stepped on a grid with as many cells as it has.
 
 Also only tested:
 - How fast the film drains, how it swirls, and when a puff lands.
-- That the colors are physically right.
+- That the colors are physically right, and that the scales' numbers and markers stand at the right colors.
+- That the ring and the words give the hole's place.
 - That every frame says what its scale is for. That this line and the one about repeating colors are whole on the page and touch nothing else, going by a roomy estimate of the letters' size, since the viewer chooses the font.
 - With a seat: where each view looks from, that the arrow points at the watched spot without covering it, that a frame's marker stands on that spot's color, and the lines about the seat and the hole.
-- The settings, the printed summary and the files' format. The test of the saved files, test/pictures.py, needs Python 3.
+- The files' format. The test of the saved files, test/pictures.py, needs Python 3.
