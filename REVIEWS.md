@@ -34,3 +34,45 @@ Each of these is as NOTES.md or README.md describes it, but could hurt a user.
 - 60 bubbles with no seat, with a seat and with a chosen spot. The summary and the last view from above were the same.
 - Odd numbers for places, times and puffs, the ends of their ranges, the largest bubble at detail 7 (drying fast, 31 s), and 100 full puffs at detail 3 (3 s).
 - A rerun, a wrong setting on a full folder, one folder inside another, a second run through a link, a killed run, and a frame that was cut short, emptied, or replaced by a pipe or a link. A power cut wasn't tried.
+
+## 2027-01-08, a second review, at d917e36
+
+This one looked where the first didn't. The code is the same, so the bug above is still open.
+
+### Bug: a picture that was renamed to keep it is removed, if its new name has just a date
+
+README.md says "Move or rename any that you want to keep". The performer retouches the pop, and gives it the date of her show:
+
+    tmp/main tmp/show --detail 2 --thickness 20
+    sed -i 's/Pop! At/Bang! At/' tmp/show/frame-0002.svg
+    mv tmp/show/frame-0002.svg tmp/show/frame-20270108.svg
+    tmp/main tmp/show --detail 2 --thickness 20
+
+**Right:** she doesn't lose the picture by doing as README.md says. By NOTES.md this isn't even a frame's name, since eight digits would get four x's.
+
+**Seen:** frame-20270108.svg is gone, with exit 0 and no word of it. Copies named frame-0002-keep.svg and chart-20270108.svg are kept. A test does ask for frame-10000.svg to count as a frame, for the sake of earlier versions, but neither README.md nor NOTES.md says so.
+
+### Bug, a small one: a folder whose path ends in `/.` can't be used
+
+    tmp/main tmp/show/. --detail 2 --thickness 20
+
+**Right:** the pictures are saved in tmp/show, which that path names. `.`, `tmp/show/` and `tmp/show/./` are all spellings that work.
+
+**Seen:** exit 1, with `bubble: "(an invalid path, such as one with a name that's empty, . or .., or contains a slash)": the path or the operation is invalid`. It's the same for a new, an empty or a full folder. Nothing is lost.
+
+### For the owner to decide
+
+Each of these is as NOTES.md or README.md describes it, but could hurt a user.
+
+1. **A title card that matches the frames is removed.** I wrote a frame-9999.svg of my own, with a frame's first two lines for its size and backdrop, and then only "Thank you for coming". The next run removed it without a word. NOTES.md says that pictures are known by their names and first lines, but its rule 7 says that a run never removes a file that the program didn't draw.
+2. **A rerun that can't save has already removed the earlier show.** Under `ulimit -f 100`, a rerun exits with 1 at its first frame, and leaves the folder empty.
+3. **A preview's countdown can be much further off than README.md's example suggests.** With `--seat -20,0`, the default bubble lasts 22.84 s at detail 4 and 22.58 s at 6. But Blue says "4.62 s left" at 4, and "12.82 s left" at 6.
+
+### Tried, with nothing else found
+
+- 80 random bubbles with no seat, at details 0 to 4, with a frame at every step. The pop was the first step below the breaking thickness, and the chart had each color's first moment and missed none. A rerun with another interval gave the same chart and liquid, and its frames were on time.
+- 300 random bubbles with up to 25 puffs, 200 of them with a seat and no chosen spot. 122 popped away from the poles. In all three views the ring agreed with the printed place, as did the hole's zone, and no arrow covered the middle of the hole.
+- 50 runs at details 4 to 7: the ends of the recipe's ranges, a bubble that lasts 36 minutes, and puffs that are mirrored, turned, of no strength or too late. The default bubble at detail 7 took two minutes, beside other runs. On a 1 cm bubble with syrupiness of 100 or more, the hole can be off the top even with no puffs (latitude 88° with `--size 1 --syrupiness 1000 --thickness 30 --still`), which I took for the price of whole units.
+- 100 full puffs at one moment and place, at details 0 to 5. They tore no false hole in an even film that was 10 nm above breaking.
+- Every label of 76 pictures, measured in a browser in two fonts. None touched another. Only the recipe's line ran off the page, and only with three settings of 16 or more digits.
+- Folders with spaces, a newline, braces, `..` or bytes that aren't UTF-8 in their paths, and a file or a dangling link given as the folder.
