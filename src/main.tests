@@ -1,5 +1,5 @@
 // These tests run the real main on a simulated machine.
-import server/scenarios { check_concurrent, read_file, run_command, write_file }
+import server/scenarios { CommandResult, check_concurrent, read_file, run_command, write_file }
 import ./audience { degrees_from }
 import ./bubble { Bubble }
 import ./drawing { Drawing }
@@ -149,6 +149,41 @@ test "the performer's own file is kept, even if it's named like a frame" with sc
     expect read_file("show/frame-0100.svg") == title_card
     expect ran.exit_code == 1 and ran.stderr.contains(`"frame-0100.svg" is in the way`)
     expect read_file("show/frame-0001.svg") == earlier_pop
+  })
+}
+
+const thin_film = "--detail 2 --thickness 20"
+
+const thin_films_summary = """
+  Popped after 1.08 s (step 54), at the very top.
+  Saved 3 frames and chart.svg. The last is frame-0002.svg.
+  Liquid, in attoliters:
+    at the start         616,492,429,800
+    evaporated           266,324,729,652
+    dripped                            0
+    in the film          350,167,700,148
+
+  """
+
+test "a picture that was renamed with a date is kept, and doesn't stop the run" with scenarios {
+  with_tool(() => {
+    retouched = """
+      <svg xmlns='http://www.w3.org/2000/svg' viewBox='0 0 1200 878' font-family='sans-serif'>
+      <rect width='1200' height='878' fill='#131926'/>
+      <text x='100' y='58' font-size='32' fill='#ff5d52' text-anchor='start'>Bang! At 1.08 s the film fails at the very top</text>
+      </svg>
+
+      """
+    write_file("show/frame-20270108.svg", retouched)
+    expect run_command("show {thin_film}") == CommandResult { stdout: thin_films_summary }
+    expect read_file("show/frame-20270108.svg") == retouched
+
+    write_file("show/frame-10000.svg", "my own notes\n")
+    expect run_command("show {thin_film}") == CommandResult { stdout: thin_films_summary }
+
+    ran = run_command("show/frame-20270108.svg {thin_film}")
+    expect ran.exit_code == 1 and ran.stdout == "" and ran.stderr.contains("frame-20270108.svg")
+    expect saved("frame-20270108.svg") == retouched and saved("frame-10000.svg") == "my own notes\n"
   })
 }
 
