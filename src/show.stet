@@ -153,6 +153,11 @@ fn is_our_picture(path: Path) -> Bool {
 
 // Earlier versions put no x before a long number, and their frames have to go too.
 fn is_frame_name(name: Str) -> Bool {
+  // Only a name that a run could give is a frame's.
+  claim if result {
+    any given: Int { given >= 0 and name == frame_name(given) }
+  }
+
   digits = name.trim_prefix("frame-").trim_suffix(".svg").trim_chars("x")
   number = digits.to_int() else return false
   number >= 0 and (name == frame_name(number) or name == "frame-{number.zero_pad(4)}.svg")

@@ -59,6 +59,22 @@ test "no run removes or changes a file that it didn't draw" (number: u16, words:
   expect io.exists("show/{name}") and io.read_text("show/{name}") == mine
 }
 
+test "a picture is removed just when a run could have given its name" (number: u32) {
+  io.make_folders("show")
+  var kept: List<Text> = ["chart.svg", "frame-0000.svg"]
+  for marks in 0..=7 {
+    for digits in ["{number}", "0{number}", "00{number}", "+{number}", "2027{number}"] {
+      name = "frame-{"x".repeat(marks)}{digits}.svg"
+      io.save("show/{name}", earlier_picture)
+      is_number = digits[0] != '+' and (digits.size == 4 or digits[0] != '0')
+      if not (is_number and digits.size == 4 + marks) { kept.push(name) }
+    }
+  }
+
+  pop_at_once()
+  expect io.list_names("show") == kept.sorted()
+}
+
 test "on a disk that ignores case, as a Mac's does, chart.svg doesn't replace Chart.svg" {
   Fs.ignores_case = true
   io.make_folders("show")
