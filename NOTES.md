@@ -10,7 +10,7 @@
 4. No frame follows the pop.
 5. The place that's marked is where the film really failed.
 6. A color on the bubble means the same thickness as it does on the chart.
-7. A run never removes or replaces a file that the program didn't draw.
+7. A run never removes or replaces a file whose name it couldn't have given, or one that lacks a picture's first lines.
 8. The chart never tells the audience to start at a color that its countdown doesn't show.
 9. Whatever the settings, the chart's line about repeating colors and each frame's line about its scale are whole on the page, and touch no other words and no picture.
 10. The audience is never told to watch a spot that isn't in clear sight from their seat.
@@ -19,7 +19,8 @@
 13. With `--watch`, every arrow of a run points at the same cell.
 
 ## Other rules
-- A run first removes the frames and the chart of an earlier run in the same folder, and nothing else. It knows them by their names and their first lines. Anything else with such a name, even a link, is kept, and the run is refused.
+- A run first removes the frames and the chart of an earlier run in the same folder. It knows them only by their names and their first lines, so a picture renamed frame-2027.svg goes too, as does a title card that's made from a frame and named like one. Anything else with such a name, even a link, is kept, and the run is refused.
+- Only a name that today's program could give is a picture's. Any other file is left alone and doesn't stop the run, even if an earlier version drew it. So a picture is safe in another folder, or with a word in front of its name, as in keep-frame-0023.svg.
 - A run is refused, and changes nothing, while another is using its folder. On a disk that has no locks it can't tell, and goes ahead.
 - Each picture is on the disk before the next is begun. A run that's killed while it draws, or loses power, leaves its first frames, each whole, and no chart until they're all there.
 - Frames' names sort in the order of the frames, so the pop is listed last. A number gets an x for each digit past the fourth: frame-9999.svg is followed by frame-x10000.svg.

@@ -12,7 +12,13 @@ After about ten seconds, tmp/show holds pictures that open in a browser:
 
 The command also prints when and where the bubble popped, and where its liquid went.
 
-**Running it again in the same folder removes the earlier pictures, even one that you've retouched by hand.** Move or rename any that you want to keep.
+**Running it again in the same folder removes the earlier pictures, even one that you've retouched by hand.** To keep one, move it to another folder, or put a word in front of its name, as in keep-frame-0023.svg.
+
+A run knows those pictures only by their names and first lines. The names are chart.svg, frame-0000.svg to frame-9999.svg, and then frame-x10000.svg and on, with an x for each digit past the fourth.
+
+- A file with such a name and a picture's first lines is removed, **even one that you renamed frame-2027.svg, or a title card that you made from a frame.**
+- A file with only the name is kept, and stops the run.
+- Any other file is left alone, such as frame-20270108.svg, or an earlier version's frame-10000.svg.
 
 ## Settings
 
@@ -77,7 +83,7 @@ Proved, and where each proof stops:
   - Only tested: the choice among cells that dry up in the same step.
 - **The frames.** A run numbers its frames 0, 1, 2 and so on, in the order of their steps, and saves none after the pop's. If it finishes, its last frame is of the pop, unless the time limit came first.
   - Only tested: which steps get a frame, that the files' names sort in order, and that a run does finish.
-- **The folder.** A run takes a lock, if the disk has locks, before it removes or saves a picture. It removes only files that it takes for an earlier run's pictures, and does so before it saves any. No save replaces a file.
+- **The folder.** A run takes a lock, if the disk has locks, before it removes or saves a picture. It removes only files whose names it could have given, and that it takes for an earlier run's pictures. It does so before it saves any. No save replaces a file.
   - Only tested: that the lock keeps a second run out, that an earlier run's pictures are told from your own files and all removed, and that a power cut neither brings them back nor loses the new ones.
   - The lock doesn't help if you remove or rename the folder during a run. A second run can then start, and the two bubbles' frames get mixed (see REVIEWS.md).
 - **The colors.** The chart and the bubble are painted by one color calculation, which gives every pixel of film its color.

@@ -151,7 +151,6 @@ fn is_our_picture(path: Path) -> Bool {
   io.open(path).read_exact(0, svg.opening_size) is some(opening) and svg.is_our_opening(opening)
 }
 
-// Earlier versions put no x before a long number, and their frames have to go too.
 fn is_frame_name(name: Str) -> Bool {
   // Only a name that a run could give is a frame's.
   claim if result {
@@ -160,7 +159,7 @@ fn is_frame_name(name: Str) -> Bool {
 
   digits = name.trim_prefix("frame-").trim_suffix(".svg").trim_chars("x")
   number = digits.to_int() else return false
-  number >= 0 and (name == frame_name(number) or name == "frame-{number.zero_pad(4)}.svg")
+  number >= 0 and name == frame_name(number)
 }
 
 // There's an x for each digit past the fourth, or frame 10000 would be listed before frame 9999.

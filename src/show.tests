@@ -134,7 +134,7 @@ test "any frame is known by its name" (number: Size) { expect is_frame_name(fram
 test is_frame_name {
   "frame-9999.svg"    => true
   "frame-x10000.svg"  => true
-  "frame-10000.svg"   => true
+  "frame-10000.svg"   => false
   "frame-x0001.svg"   => false
   "frame-xx10000.svg" => false
   "frame-0001x.svg"   => false
