@@ -1,5 +1,9 @@
 // These tests run the real main on a simulated machine.
-import server/scenarios { CommandResult, check_concurrent, read_file, run_command, write_file }
+import crc
+import sim
+import server/scenarios {
+  CommandResult, check_concurrent, main_host, read_file, run_command, write_file,
+}
 import ./audience { degrees_from }
 import ./bubble { Bubble }
 import ./drawing { Drawing }
@@ -193,6 +197,89 @@ test "two runs at once leave the folder as one of them would alone" with scenari
     check_concurrent("show --detail 0 --thickness 8", "show --detail 0 --thickness 9", busy: [
       "another run",
     ])
+  })
+}
+
+fn files_in(folder: Path) -> List<(Text, u32)> {
+  main_host().run_function(() => {
+    io.list_names(folder).map(name => (name, crc.crc32(0, io.read("{folder}/{name}"))))
+  })
+}
+
+// What came of a run whose folder was taken away, while a second run used the same path.
+data Upset {
+  ran: CommandResult,
+  was_all_saved: Bool,  // Its pictures were all there when the folder was taken away.
+}
+
+// Tries that before each file operation of a rerun in "show", whose pictures are also in "alone".
+fn upset_at_each_operation(take_away: concurrent fn(), check: fn(Upset)) {
+  expect run_command("alone --detail 0 --thickness 8").exit_code == 0
+  opening = read_file("alone/chart.svg") else panic("it wasn't saved")
+  var operation = 0
+  loop {
+    operation += 1
+    main_host().run_function(() => io.remove_tree("show"))
+    write_file("show/chart.svg", opening.first_bytes(500))
+
+    (ran, meanwhile) = sim.pause_at_file_operation(
+      operation,
+      1m,
+      () => run_command("show --detail 0 --thickness 8"),
+      _ => {
+        (was_locked, taken) = (is_locked("show/"), files_in("show"))
+        main_host().run_function(take_away)
+        expect run_command("show --detail 0 --thickness 9").exit_code == 0
+        (was_locked, taken, files_in("show"))
+      },
+    )
+
+    (was_locked, taken, seconds) = meanwhile else break
+
+    // A run that had yet to begin just comes after the second.
+    if not was_locked and ran.exit_code == 0 and files_in("show") == files_in("alone") { continue }
+    expect files_in("show") == seconds
+    check(Upset { ran, was_all_saved: taken == files_in("alone") })
+  }
+}
+
+fn is_locked(folder: Path) -> Bool {
+  main_host().run_function(() => {
+    _ = io.lock(folder, 0s) catch io.Error { reason: :busy, .. } { return true }
+    false
+  })
+}
+
+test "whenever its folder is renamed, a run finishes there, and leaves a second run alone"
+    with scenarios {
+  set_time_limit(240s)
+  with_tool(() => {
+    upset_at_each_operation(
+      () => {
+        io.remove_tree("old")
+        io.rename("show", "old")
+      },
+      upset => {
+        expect upset.ran.exit_code == 0 and files_in("old") == files_in("alone")
+      },
+    )
+  })
+}
+
+test "whenever its folder is removed, a run says so, and leaves a second run alone" with scenarios {
+  set_time_limit(240s)
+  with_tool(() => {
+    upset_at_each_operation(
+      () => io.remove_tree("show"),
+      upset => {
+        if upset.was_all_saved {
+          expect upset.ran.exit_code == 0
+        } else {
+          stderr = "bubble: the folder show was removed during the run\n"
+          expect upset.ran == CommandResult { exit_code: 1, stderr }
+        }
+      },
+    )
   })
 }
 
