@@ -342,6 +342,22 @@ test "a hundred puffs at once are followed, and one more is refused" with scenar
   })
 }
 
+test "a folder's path may end in a dot, whether it's new, empty or full" with scenarios {
+  with_tool(() => {
+    expect run_command("plain {thin_film}").exit_code == 0
+    main_host().run_function(() => io.make_folders("empty"))
+    write_file(
+      "full/frame-0007.svg",
+      read_file("plain/frame-0002.svg") else panic("it wasn't saved"),
+    )
+
+    for name in ["new", "empty", "full"] {
+      expect run_command("{name}/. {thin_film}") == CommandResult { stdout: thin_films_summary }
+      expect files_in("./{name}") == files_in("plain")
+    }
+  })
+}
+
 test "a folder that can't be made is reported" with scenarios {
   with_tool(() => {
     ran = run_command("notes.txt --detail 1")
