@@ -73,6 +73,20 @@ pub fn perform(folder: Path, grid: Grid, recipe: Recipe, schedule: Schedule, sea
   // The folder is locked against other runs before anything in it changes.
   claim before remove_earlier_pictures(_) { lock_folder(folder) returned _ }
 
+  // The path is looked up only once, since it may later lead to another run's folder.
+  claim io.Folder.open_or_create.calls.size <= 1
+  claim never uses files except [
+    io.Folder.open_or_create,
+    io.Folder.lock,
+    io.Folder.list_names,
+    io.Folder.stat,
+    io.Folder.open,
+    io.File.read_exact,
+    io.Folder.remove,
+    io.Folder.sync,
+    io.Folder.save_new,
+  ]
+
   claim never uses io.save_new except [save_frame, save_chart]
   claim never uses files except [
     io.make_folders,
