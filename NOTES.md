@@ -17,11 +17,14 @@
 11. A color that the countdown names is the one that the watched spot shows from the seat at that moment. A frame's marker stands on its watched spot's color, unless the film is off the scale.
 12. Neither a seat nor a chosen spot changes anything about the bubble: its liquid, and when and where it pops.
 13. With `--watch`, every arrow of a run points at the same cell.
+14. On a disk with locks, two runs never mix their frames, even if a folder is removed or renamed meanwhile.
 
 ## Other rules
 - A run first removes the frames and the chart of an earlier run in the same folder. It knows them only by their names and their first lines, so a picture renamed frame-2027.svg goes too, as does a title card that's made from a frame and named like one. Anything else with such a name, even a link, is kept, and the run is refused.
 - Only a name that today's program could give is a picture's. Any other file is left alone and doesn't stop the run, even if an earlier version drew it. So a picture is safe in another folder, or with a word in front of its name, as in keep-frame-0023.svg.
-- A run is refused, and changes nothing, while another is using its folder. On a disk that has no locks it can't tell, and goes ahead.
+- A run is refused, and changes nothing, while another is using its folder. On a disk that has no locks it can't tell, and goes ahead, so two runs can mix there.
+- A run keeps to the folder that it began in, even if that's renamed or a link to it is changed. If it's removed before the chart is saved, the run names it as it was given, and exits with 1.
+- `show/.` is the same folder as `show`, even if it has yet to be made.
 - Each picture is on the disk before the next is begun. A run that's killed while it draws, or loses power, leaves its first frames, each whole, and no chart until they're all there.
 - Frames' names sort in the order of the frames, so the pop is listed last. A number gets an x for each digit past the fourth: frame-9999.svg is followed by frame-x10000.svg.
 - A step lasts 20 ms, or less while the film moves fast. A frame, or the time limit, falls on the first step at or after its time, and a step is drawn at most once.

@@ -44,7 +44,9 @@ A puff lands at a latitude (90 is the top) and a longitude (0 faces you, and 90 
 
 Many strong puffs can make a run take many minutes. A lower `--detail` gives a quick preview, but a preview's seconds differ: the default bubble lasts 25.10 s at detail 2, and 22.58 s at 6.
 
-It exits with 2 for a wrong setting, and with 1 if the pictures can't be saved. That includes a folder that another run is using, or that has a file of your own with a picture's name.
+It exits with 2 for a wrong setting, and with 1 if the pictures can't be saved. That includes a folder that another run is using, or that has a file with only a picture's name.
+
+A run keeps to the folder that it began in, which may be reached through a link. If you rename that folder, the run finishes there. If you remove it, the run names it and exits with 1 at its next picture. Either way, you can start another run at the old path. **On a disk with no locks, such as some network drives, a second run isn't refused, and two runs in one folder can mix their frames.**
 
 The colors come from the physics of daylight reflected by the film's two surfaces. The flow is a teaching model, so its seconds aren't a forecast for a real mix.
 
@@ -83,9 +85,8 @@ Proved, and where each proof stops:
   - Only tested: the choice among cells that dry up in the same step.
 - **The frames.** A run numbers its frames 0, 1, 2 and so on, in the order of their steps, and saves none after the pop's. If it finishes, its last frame is of the pop, unless the time limit came first.
   - Only tested: which steps get a frame, that the files' names sort in order, and that a run does finish.
-- **The folder.** A run takes a lock, if the disk has locks, before it removes or saves a picture. It removes only files whose names it could have given, and that it takes for an earlier run's pictures. It does so before it saves any. No save replaces a file.
-  - Only tested: that the lock keeps a second run out, that an earlier run's pictures are told from your own files and all removed, and that a power cut neither brings them back nor loses the new ones.
-  - The lock doesn't help if you remove or rename the folder during a run. A second run can then start, and the two bubbles' frames get mixed (see REVIEWS.md).
+- **The folder.** A run looks up its folder's path only once, and then removes and saves pictures only in the folder that it opened. It takes a lock, if the disk has locks, before it removes or saves a picture. It removes only files whose names it could have given, and that it takes for an earlier run's pictures. It does so before it saves any. No save replaces a file.
+  - Only tested: that the lock keeps a second run out, how a run ends if its folder is renamed or removed, that an earlier run's pictures are told from your own files and all removed, and that a power cut neither brings them back nor loses the new ones.
 - **The colors.** The chart and the bubble are painted by one color calculation, which gives every pixel of film its color.
   - Only tested: that each pixel is given the right thickness and angle.
 - **The countdown.** Its colors come from thickest to thinnest, and none twice. Each is from a moment when the watched spot looked as thick as that color calls for.

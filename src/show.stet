@@ -17,13 +17,14 @@ pub type Interval = Duration where it > 0s, "must be more than 0s"
 
 pub data Schedule { between_frames: Interval, time_limit: Interval }
 
-pub type Refusal = folder_in_use | file_in_the_way(name: Text)
+pub type Refusal = folder_in_use | folder_removed(name: Text) | file_in_the_way(name: Text)
 
 pub Refusal is Shown {
   fn text(self) -> LogLine {
     match self {
       :folder_in_use =>
         "another run is saving its pictures in that folder. Wait for it, or choose another"
+      :folder_removed(name) => "the folder {name} was removed during the run"
       :file_in_the_way(name) =>
         "{name} is in the way, and isn't from an earlier run. Move it, or choose another folder"
     }
@@ -31,7 +32,46 @@ pub Refusal is Shown {
 }
 
 // Returns a summary for the performer.
-pub fn perform(folder: Path, grid: Grid, recipe: Recipe, schedule: Schedule, seat: Seat?) -> Text {
+pub fn perform(path: Path, grid: Grid, recipe: Recipe, schedule: Schedule, seat: Seat?) -> Text {
+  // The path is looked up only once, since it may later lead to another run's folder.
+  claim io.Folder.open_or_create.calls.size <= 1
+  claim never uses files except [
+    io.Folder.open_or_create,
+    io.Folder.lock,
+    io.Folder.list_names,
+    io.Folder.stat,
+    io.Folder.open,
+    io.File.read_exact,
+    io.Folder.remove,
+    io.Folder.sync,
+    io.Folder.save_new,
+  ]
+
+  // It follows one bubble, as it was asked to, and changes nothing else in the folder.
+  claim before follow(_, on, made_by, timed_by, seen_from) {
+    follow never called
+      and identical(on, grid)
+      and identical(made_by, recipe)
+      and timed_by == schedule
+      and identical(seen_from, seat)
+  }
+
+  claim never uses files except [io.Folder.open_or_create, files.read, follow]
+
+  folder = io.Folder.open_or_create(path)
+  follow(folder, grid, recipe, schedule, seat) catch e {
+    if was_removed(folder) { fail Refusal.folder_removed(folder.name) }
+    fail e
+  }
+}
+
+// A failure's own reason can't tell, since a save that loses its folder may say that it's busy.
+fn was_removed(folder: io.Folder) -> Bool {
+  _ = folder.list_names() catch e { return e.reason == :missing }
+  false
+}
+
+fn follow(folder: io.Folder, grid: Grid, recipe: Recipe, schedule: Schedule, seat: Seat?) -> Text {
   // No frame follows one of a popped bubble.
   claim before save_frame(_, _, _, _, _) {
     every save_frame(bubble: shown) returned _ { not shown.has_popped() }
@@ -65,7 +105,7 @@ pub fn perform(folder: Path, grid: Grid, recipe: Recipe, schedule: Schedule, sea
 
   // No frame is saved among an earlier run's, and none of this run's is removed.
   claim before save_frame(into, _, _, _, _) {
-    into == folder and remove_earlier_pictures(folder) returned _
+    identical(into, folder) and remove_earlier_pictures(folder) returned _
   }
 
   claim before remove_earlier_pictures(_) { save_frame never called and save_chart never called }
@@ -73,30 +113,9 @@ pub fn perform(folder: Path, grid: Grid, recipe: Recipe, schedule: Schedule, sea
   // The folder is locked against other runs before anything in it changes.
   claim before remove_earlier_pictures(_) { lock_folder(folder) returned _ }
 
-  // The path is looked up only once, since it may later lead to another run's folder.
-  claim io.Folder.open_or_create.calls.size <= 1
-  claim never uses files except [
-    io.Folder.open_or_create,
-    io.Folder.lock,
-    io.Folder.list_names,
-    io.Folder.stat,
-    io.Folder.open,
-    io.File.read_exact,
-    io.Folder.remove,
-    io.Folder.sync,
-    io.Folder.save_new,
-  ]
+  claim never uses io.Folder.save_new except [save_frame, save_chart]
+  claim never uses files except [lock_folder, remove_earlier_pictures, save_frame, save_chart]
 
-  claim never uses io.save_new except [save_frame, save_chart]
-  claim never uses files except [
-    io.make_folders,
-    lock_folder,
-    remove_earlier_pictures,
-    save_frame,
-    save_chart,
-  ]
-
-  io.make_folders(folder)
   _lock = lock_folder(folder)
   remove_earlier_pictures(folder)
   cameras = Cameras(grid, seat)
@@ -119,14 +138,14 @@ pub fn perform(folder: Path, grid: Grid, recipe: Recipe, schedule: Schedule, sea
 }
 
 // Keeps other runs out until the lock is dropped. It's none on a disk that has no locks.
-fn lock_folder(folder: Path) -> io.Lock? {
+fn lock_folder(folder: io.Folder) -> io.Lock? {
   claim if succeeds {
-    io.lock returned _ or io.lock failed io.Error { reason: :unsupported, .. }
+    io.Folder.lock returned _ or io.Folder.lock failed io.Error { reason: :unsupported, .. }
   }
 
-  claim never uses files except [io.lock]
+  claim never uses files except [io.Folder.lock]
 
-  io.lock("{folder}/", 0s) catch e {
+  folder.lock(0s) catch e {
     match e.reason {
       :unsupported => return none
       :busy => fail Refusal.folder_in_use
@@ -136,33 +155,30 @@ fn lock_folder(folder: Path) -> io.Lock? {
 }
 
 // Frames left by a longer-lived bubble would seem to follow this one's pop.
-fn remove_earlier_pictures(folder: Path) {
+fn remove_earlier_pictures(folder: io.Folder) {
   // It removes nothing but the chart and the frames in this folder.
-  claim before io.remove(path, _) {
-    any io.list_names(_) returned names {
-      any name in names {
-        (name == chart_name or is_frame_name(name)) and path == path_in(folder, name)
-      }
-    }
+  claim before io.Folder.remove(from, name, _) {
+    identical(from, folder) and (name == chart_name or is_frame_name(name))
   }
 
   // A name isn't enough, since the performer or another program may have used it too.
-  claim before io.remove(path, _) { is_our_picture(path) returned true }
+  claim before io.Folder.remove(_, name, _) { is_our_picture(folder, name) returned true }
 
-  claim never uses files except [files.read, io.remove, io.sync]
+  claim never uses files except [files.read, io.Folder.remove, io.Folder.sync]
 
-  names = io.list_names(folder).filter(name => name == chart_name or is_frame_name(name))
+  names = folder.list_names().filter(name => name == chart_name or is_frame_name(name))
   for name in names {
-    if not is_our_picture(path_in(folder, name)) { fail Refusal.file_in_the_way(name) }
+    if not is_our_picture(folder, name) { fail Refusal.file_in_the_way(name) }
   }
 
-  for name in names { io.remove(path_in(folder, name), durable: false) }
-  io.sync(folder)  // Otherwise a power cut could undo the removals, and yet keep the new frames.
+  for name in names { folder.remove(name, durable: false) }
+  folder.sync()  // Otherwise a power cut could undo the removals, and yet keep the new frames.
 }
 
-fn is_our_picture(path: Path) -> Bool {
-  if io.stat_no_follow(path)?.kind != :file { return false }
-  io.open(path).read_exact(0, svg.opening_size) is some(opening) and svg.is_our_opening(opening)
+fn is_our_picture(folder: io.Folder, name: Str) -> Bool {
+  found = folder.stat(name) else fail folder.error(name, :missing)
+  if found.kind != :file { return false }
+  folder.open(name).read_exact(0, svg.opening_size) is some(opening) and svg.is_our_opening(opening)
 }
 
 fn is_frame_name(name: Str) -> Bool {
@@ -183,30 +199,30 @@ fn frame_name(number: Int) -> Text {
   "frame-{marks}{digits}.svg"
 }
 
-fn path_in(folder: Path, name: Str) -> Path { "{folder}/{name}" }
-
-fn save_frame(folder: Path, number: Int, cameras: Cameras, grid: Grid, bubble: Bubble) {
+fn save_frame(folder: io.Folder, number: Int, cameras: Cameras, grid: Grid, bubble: Bubble) {
   // It saves just this bubble's picture, under this number's name.
-  claim before io.save_new(path, contents, _) {
-    path == path_in(folder, frame_name(number)) and contents == cameras.draw(grid, bubble).bytes
+  claim before io.Folder.save_new(into, name, contents, _, _) {
+    identical(into, folder)
+      and name == frame_name(number)
+      and contents == cameras.draw(grid, bubble).bytes
   }
 
-  claim if succeeds { io.save_new returned _ }
-  claim never uses files except [io.save_new]
+  claim if succeeds { io.Folder.save_new returned _ }
+  claim never uses files except [io.Folder.save_new]
 
-  io.save_new(path_in(folder, frame_name(number)), cameras.draw(grid, bubble))
+  folder.save_new(frame_name(number), cameras.draw(grid, bubble))
 }
 
-fn save_chart(folder: Path, source: Str) {
+fn save_chart(folder: io.Folder, source: Str) {
   // It saves just the chart, so it can't add a frame after the pop or remove anything.
-  claim before io.save_new(path, contents, _) {
-    path == path_in(folder, chart_name) and contents == source.bytes
+  claim before io.Folder.save_new(into, name, contents, _, _) {
+    identical(into, folder) and name == chart_name and contents == source.bytes
   }
 
-  claim if succeeds { io.save_new returned _ }
-  claim never uses files except [io.save_new]
+  claim if succeeds { io.Folder.save_new returned _ }
+  claim never uses files except [io.Folder.save_new]
 
-  io.save_new(path_in(folder, chart_name), source)
+  folder.save_new(chart_name, source)
 }
 
 fn summary(grid: Grid, bubble: Bubble, frames: Int) -> Text {

@@ -108,7 +108,7 @@ test "a run fails if it can't remove an earlier picture, and saves no frame besi
   if each(true, false) {
     Fs.denied = ["show/{each(earlier_names)}"]
   } else {
-    Fs.remove.answer_next(:failed(:denied))  // It can be read, but not removed.
+    FileControl.remove_in.answer_next(:failed(:denied))  // It can be read, but not removed.
   }
 
   expect pop_at_once() fails io.Error { reason: :denied, .. }

@@ -62,5 +62,17 @@ diff -rq alone cleared
 [ $status = 1 ] || { echo "the first run exited with $status"; exit 1; }
 expect_text out cleared
 
+# A run through a link keeps to the folder that the link led to.
+mkdir target other
+ln -s target link
+pause_first_run link
+rm link
+ln -s other link
+"$PROGRAM" link/. --detail 0 --thickness 1 > second
+kill -CONT $first
+wait $first
+diff -rq alone other
+diff -rq shared target
+
 "$PROGRAM" --help > out
 expect_text out usage
