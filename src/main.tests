@@ -8,7 +8,8 @@ import ./audience { degrees_from }
 import ./bubble { Bubble }
 import ./drawing { Drawing }
 import ./samples {
-  about_the_arrows_scale, about_the_scale, colors_repeat, start_at_magenta, watch_the_arrow,
+  about_the_arrows_scale, about_the_scale, can_mislead, colors_repeat, start_at_magenta,
+  watch_the_arrow,
 }
 import ./words
 
@@ -932,5 +933,94 @@ test "at the pop, the ring goes to the top, and the arrow stays on the chosen sp
     expect pop.hole_rings[0] == (x, y - 222)  // The top is 50° up a view whose radius is 290.
     tip = pop.arrows[0].corners[0]
     expect (tip.x - F64(x)).hypot(tip.y - F64(y)) < 50
+  })
+}
+
+test "a spot that turns magenta twice gets a warning in place of the cue" with scenarios {
+  with_tool(() => {
+    command = "show --detail 4 --interval 10s --seat 0,0 --watch 65,0"
+    summary = """
+      Popped after 22.84 s (step 1142), at latitude 82°, longitude 0°.
+      Saved 4 frames and chart.svg. The last is frame-0003.svg.
+      Liquid, in attoliters:
+        at the start      21,964,869,444,000
+        evaporated         5,733,458,492,460
+        dripped              196,799,949,867
+        in the film       16,034,611,001,673
+      From the seat:
+        Magenta: 19.56 s left, 564 nm
+        Yellow: 10.96 s left, 468 nm
+        Blue: 5.86 s left, 337 nm
+        Gold: 3.30 s left, 226 nm
+        Silver: 2.08 s left, 122 nm
+        The hole opens at the rim.
+      """
+    expect_seated_show(command, 4, "latitude 0°, longitude 0°", [can_mislead], summary)
+  })
+}
+
+test "a spot that thickens into magenta gets the warning" with scenarios {
+  with_tool(() => {
+    command = "show --detail 4 --still --thickness 370 --interval 10s --seat -30,0 --watch -60,0"
+    summary = """
+      Popped after 16.14 s (step 807), at the very top.
+      Saved 3 frames and chart.svg. The last is frame-0002.svg.
+      Liquid, in attoliters:
+        at the start      11,610,002,420,400
+        evaporated         4,051,577,060,586
+        dripped                            0
+        in the film        7,558,425,359,814
+      From the seat:
+        Magenta: 7.96 s left, 414 nm
+        The hole opens on the far side.
+      """
+    expect_seated_show(command, 3, "latitude -30°, longitude 0°", [can_mislead], summary)
+  })
+}
+
+test "the warning needs neither a pop nor a chosen spot" with scenarios {
+  with_tool(() => {
+    command = "show --detail 3 --still --thickness 530 --evaporation 0 --time-limit 10s"
+      + " --interval 5s --seat -90,0"
+    summary = """
+      Still whole after 10.00 s (step 500). Raise --time-limit to follow it further.
+      Saved 3 frames and chart.svg. The last is frame-0002.svg.
+      Liquid, in attoliters:
+        at the start      16,571,102,872,020
+        evaporated                         0
+        dripped                            0
+        in the film       16,571,102,872,020
+      From the seat:
+        Magenta: at 3.30 s, 543 nm
+      """
+    expect_seated_show(command, 3, "latitude -90°, longitude 0°", [can_mislead], summary)
+  })
+}
+
+test "a chosen spot that passes magenta only once keeps the cue" with scenarios {
+  with_tool(() => {
+    command = "show --detail 4 --interval 10s --seat 0,0 --watch 55,10"
+    summary = """
+      Popped after 22.84 s (step 1142), at latitude 82°, longitude 0°.
+      Saved 4 frames and chart.svg. The last is frame-0003.svg.
+      Liquid, in attoliters:
+        at the start      21,964,869,444,000
+        evaporated         5,733,458,492,460
+        dripped              196,799,949,867
+        in the film       16,034,611,001,673
+      From the seat:
+        Magenta: 11.02 s left, 524 nm
+        Yellow: 3.26 s left, 434 nm
+        Blue: 1.90 s left, 312 nm
+        Gold: 0.98 s left, 210 nm
+        The hole opens at the rim.
+      """
+    expect_seated_show(
+      command,
+      4,
+      "latitude 0°, longitude 0°",
+      ["{colors_repeat} {start_at_magenta}"],
+      summary,
+    )
   })
 }

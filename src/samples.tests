@@ -19,6 +19,9 @@ pub const colors_repeat = "Colors repeat, so go by their order."
 pub const start_at_magenta = "Start at the bright magenta that comes straight after a deep blue."
 pub const watch_the_arrow = "Watch the spot at the arrow. Each picture is from your seat."
 
+pub const can_mislead =
+  "Colors repeat, and this spot thickens at times, so its countdown can mislead."
+
 pub const about_the_scale =
   "This scale is for the middle of each view. Toward the rim, the same color means a thicker film."
 
