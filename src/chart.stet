@@ -1,7 +1,7 @@
 // The color-to-thickness chart, and below it, how long this bubble had left at each color.
 import ./audience { Seat }
 import ./bubble { Bubble, Spot }
-import ./countdown { Countdown, Warning }
+import ./countdown { Countdown, Warning, thickens }
 import ./grid { Grid }
 import ./recipe { Nanometers }
 import ./scale
@@ -89,6 +89,9 @@ fn advice_on_order(countdown: Countdown) -> Str? {
   claim if result is some(line) and line.contains("Start") {
     line.contains("magenta") and countdown.sightings.first()?.warning == :magenta
   }
+
+  // Nor at a magenta that the spot thickened into, or was later thicker than.
+  claim if result is some(line) and line.contains("Start") { not thickens(countdown.looks) }
 
   if countdown.sightings.is_empty() { return none }
   if countdown.sightings.any(seen => seen.warning == :magenta) {

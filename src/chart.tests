@@ -3,8 +3,8 @@ import ./bubble { spotted, uneven }
 import ./drawing { Drawing }
 import ./optics { Patch }
 import ./samples {
-  about_the_wordiest_seat, colors_repeat, ordinary, seat_at, start_at_magenta, watch_the_arrow,
-  wordiest_seat,
+  about_the_wordiest_seat, can_mislead, colors_repeat, ordinary, seat_at, start_at_magenta,
+  watch_the_arrow, wordiest_seat,
 }
 
 fn new_bubbles_chart() -> Drawing {
@@ -132,6 +132,30 @@ test "any countdown with colors says that they repeat, and starts at magenta onl
     expect (line.x, line.size) == (advice.x, advice.size)
     seen.expect_clear(line)
   }
+}
+
+test "any spot that thickens into magenta, or later past it, gets the warning, and no other does" {
+  grid = Grid(0)
+  looks = List.filled_by(4, _ => each(330, 384, 385, 410, 411))
+  var countdown = Countdown()
+  for look in looks {
+    countdown.watch(grid, spotted(grid, ordinary, 0, look, elsewhere: 800))
+  }
+
+  moment = looks.find_where(look => look is 330 | 385 | 410) else {
+    expect advice_on_order(countdown) is none
+    return
+  }
+
+  expected: Text = if looks[moment] == 330 {
+    colors_repeat  // Yellow came first, so the countdown has no magenta.
+  } else if looks[..moment].has(384) or looks[moment..].has(411) {
+    can_mislead
+  } else {
+    "{colors_repeat} {start_at_magenta}"
+  }
+
+  expect advice_on_order(countdown) == expected
 }
 
 // The watched spot is in another cell at each moment. The bottom is thinner, and out of sight.

@@ -25,7 +25,17 @@ pub fn Sighting.when(self, ended: Bubble) -> Text {
   }
 }
 
-pub type Countdown { pub readonly seat: Seat?, pub readonly sightings: List<Sighting> }
+// The spot looked thinner than magenta before it first had that color, or thicker afterward.
+pub spec fn thickens(looks: [F64]) -> Bool {
+  looks.find_where(look => 385 <= look <= 410) is some(moment)
+    and (looks[..moment].any(look => look < 385) or looks[moment..].any(look => look > 410))
+}
+
+pub type Countdown {
+  pub readonly seat: Seat?,
+  pub readonly sightings: List<Sighting>,
+  pub readonly looks: ProofOnly<List<F64>> = proof_only([]),  // How thick it looked at each step.
+}
   // The colors come from thickest to thinnest, and none comes twice.
   claim every at in 1..@sightings.size {
     Int(@sightings[at - 1].warning) < Int(@sightings[at].warning)
@@ -53,6 +63,10 @@ pub fn Countdown.new(seat: Seat? = none) -> Countdown { Countdown { seat, sighti
 pub fn Countdown.watch(edit self, grid: Grid, bubble: Bubble) {
   claim identical(@seat, old @seat)
 
+  // Every look is recorded.
+  spec now = audience.watched_spot(grid, bubble, old @seat).apparent_thickness()
+  claim identical(@looks, old @looks + [now])
+
   // What was seen before is kept, and anything that's added is of this bubble as it is now.
   spec kept = old @sightings.size
   claim kept <= @sightings.size and identical(@sightings[..kept], (old @sightings)[..])
@@ -63,6 +77,7 @@ pub fn Countdown.watch(edit self, grid: Grid, bubble: Bubble) {
   }
 
   spot = audience.watched_spot(grid, bubble, @seat)
+  @looks = proof_only(@looks + [spot.apparent_thickness()])
   warning = warning_for(spot.apparent_thickness()) else return
   if @sightings.last() is some(latest) and Int(latest.warning) >= Int(warning) { return }
   @sightings.push(Sighting { warning, age: bubble.age, spot, thicknesses: bubble.thicknesses() })
