@@ -18,6 +18,7 @@
 12. Neither a seat nor a chosen spot changes anything about the bubble: its liquid, and when and where it pops.
 13. With `--watch`, every arrow of a run points at the same cell.
 14. On a disk with locks, two runs never mix their frames, even if a folder is removed or renamed meanwhile.
+15. The chart never says to start at magenta if the watched spot thickened into it, or later looks thicker than magenta.
 
 ## Other rules
 - A run first removes the frames and the chart of an earlier run in the same folder. It knows them only by their names and their first lines, so a picture renamed frame-2027.svg goes too, as does a title card that's made from a frame and named like one. Anything else with such a name, even a link, is kept, and the run is refused.
@@ -46,4 +47,5 @@
 - The pictures give the seat's latitude and longitude in their bottom row, neither rounded nor wrapped around: -270 stays -270.
 - The countdown leaves out any color that the watched spot had at no step, or had only after a thinner color.
 - If the countdown has any color, the chart says that colors repeat, under the advice on which spot to watch and as large as it. If it has Magenta, that line also says to start there, even for a film that starts on magenta. That goes for a bubble that's still whole too.
+- But if the countdown has Magenta, and the watched spot looked thinner than 385 nm at any step before that moment, or thicker than 410 nm at any step after it, the last included, that line is instead "Colors repeat, and this spot thickens at times, so its countdown can mislead." That goes with or without `--seat` or `--watch`, popped or not.
 - Nothing is random: the same settings give the same pictures.

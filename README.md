@@ -8,7 +8,7 @@ Drains and stirs the film of a soap bubble, and draws its interference colors up
 After about ten seconds, tmp/show holds pictures that open in a browser:
 
 - **frame-0000.svg** and on, one for each second: the bubble from three sides, above a scale of colors for the middle of each view. The last is the pop, with a ring where the film fails. Each is 2.6 MB.
-- **chart.svg**: the color of each thickness, from the bubble's middle to its rim. Below that is how long this bubble had left when its thinnest spot turned magenta, yellow, blue, gold and silver. Colors repeat, so it says to go by their order.
+- **chart.svg**: the color of each thickness, from the bubble's middle to its rim. Below that is how long this bubble had left when its thinnest spot turned magenta, yellow, blue, gold and silver. Colors repeat, so it says to go by their order, starting at magenta if the countdown has it. But if the spot looked thinner than magenta (385 nm) before that moment, or thicker (410 nm) after it, the chart warns instead that its countdown can mislead. That goes with `--seat` and `--watch` too.
 
 The command also prints when and where the bubble popped, and where its liquid went.
 
@@ -95,9 +95,9 @@ Proved, and where each proof stops:
   - Only tested: the formula for how thick a cell looks, that the hole wins a tie, that clear sight reaches all the way to 70°, and where the rim ends.
 - **The chosen spot.** No cell's middle is nearer the place than the chosen cell's. That cell is accepted exactly when it's in clear sight. Once it's chosen, no arrow is aimed at any other cell, and a countdown that's given it follows that cell alone, at its own angle from the seat.
   - Only tested: that a refused spot stops the run and leaves the folder as it was.
-- **The line about repeating colors.** There's such a line exactly when the countdown has a color. It says to start at magenta exactly when the countdown has magenta, which is then its first color.
+- **The line about repeating colors.** There's such a line exactly when the countdown has a color. It warns that the countdown can mislead exactly when that has magenta, and the watched spot looked thinner than 385 nm at a step before it first was magenta, or thicker than 410 nm at a step after. It says to start at magenta exactly when the countdown has magenta and there's no such warning. Magenta is then its first color.
   - Only tested: its full wording.
-  - It says that this magenta comes straight after a deep blue, which isn't always so. A chosen spot may turn magenta twice, or without ever being blue.
+  - It says that this magenta comes straight after a deep blue, which isn't always so. A film may start on magenta. And there's no warning for a spot that thins past magenta and then thickens again, as long as it stays within 410 nm.
 
 Checked at run time, wherever the compiler can't rule it out: no cell holds less than nothing, no count overflows, and a bubble is stepped on a grid with as many cells as it has.
 

@@ -77,12 +77,15 @@ fn draw_countdown(edit page: Page, grid: Grid, bubble: Bubble, countdown: Countd
 
 // A thicker film has the countdown's colors too, so one color alone doesn't tell the time left.
 fn advice_on_order(countdown: Countdown) -> Str? {
-  // There's a line just when there are colors, and it names a start just when one is magenta.
+  // There's a line just when there are colors, and it names a start just when one is magenta and
+  // the spot doesn't thicken. If it does, there's a warning instead.
   claim (result is none) == countdown.sightings.is_empty()
   claim if result is some(line) {
+    has_magenta = countdown.sightings.any(seen => seen.warning == :magenta)
     line.starts_with("Colors repeat")
       and line.contains("Start at the bright magenta")
-        == countdown.sightings.any(seen => seen.warning == :magenta)
+        == (has_magenta and not thickens(countdown.looks))
+      and line.contains("can mislead") == (has_magenta and thickens(countdown.looks))
   }
 
   // Nobody is told to start anywhere but at the countdown's first picture.
@@ -94,7 +97,9 @@ fn advice_on_order(countdown: Countdown) -> Str? {
   claim if result is some(line) and line.contains("Start") { not thickens(countdown.looks) }
 
   if countdown.sightings.is_empty() { return none }
-  if countdown.sightings.any(seen => seen.warning == :magenta) {
+  if countdown.can_mislead() {
+    "Colors repeat, and this spot thickens at times, so its countdown can mislead."
+  } else if countdown.has_magenta() {
     "Colors repeat, so go by their order. Start at the bright magenta that comes straight after a deep blue."
   } else {
     "Colors repeat, so go by their order."

@@ -34,6 +34,7 @@ pub spec fn thickens(looks: [F64]) -> Bool {
 pub type Countdown {
   pub readonly seat: Seat?,
   pub readonly sightings: List<Sighting>,
+  has_strayed: Bool = false,  // It looked too thin before any magenta, or too thick after it.
   pub readonly looks: ProofOnly<List<F64>> = proof_only([]),  // How thick it looked at each step.
 }
   // The colors come from thickest to thinnest, and none comes twice.
@@ -56,8 +57,19 @@ pub type Countdown {
   claim if @seat?.fixed_cell is some(cell) {
     every seen in @sightings { seen.spot.cell == cell }
   }
+  // `has_strayed` takes every look into account.
+  claim if @sightings.first()?.warning == :magenta {
+    @looks.any(look => 385 <= look <= 410) and @has_strayed == thickens(@looks)
+  }
+  claim if @sightings.is_empty() {
+    not @looks.any(look => 385 <= look <= 410) and @has_strayed == @looks.any(look => look < 385)
+  }
 
 pub fn Countdown.new(seat: Seat? = none) -> Countdown { Countdown { seat, sightings: [] } }
+
+pub fn Countdown.has_magenta(self) -> Bool { @sightings.first()?.warning == :magenta }
+
+pub fn Countdown.can_mislead(self) -> Bool { @has_magenta() and @has_strayed }
 
 // Call this at every step. It keeps the first moment of each color.
 pub fn Countdown.watch(edit self, grid: Grid, bubble: Bubble) {
@@ -77,8 +89,17 @@ pub fn Countdown.watch(edit self, grid: Grid, bubble: Bubble) {
   }
 
   spot = audience.watched_spot(grid, bubble, @seat)
-  @looks = proof_only(@looks + [spot.apparent_thickness()])
-  warning = warning_for(spot.apparent_thickness()) else return
+  look = spot.apparent_thickness()
+  strays = if @has_magenta() {
+    look > Warning.magenta.thickest
+  } else {
+    look < Warning.magenta.thinnest
+  }
+
+  if strays { @has_strayed = true }
+  @looks = proof_only(@looks + [look])
+
+  warning = warning_for(look) else return
   if @sightings.last() is some(latest) and Int(latest.warning) >= Int(warning) { return }
   @sightings.push(Sighting { warning, age: bubble.age, spot, thicknesses: bubble.thicknesses() })
 }

@@ -100,6 +100,9 @@ fn follow(folder: io.Folder, grid: Grid, recipe: Recipe, schedule: Schedule, sea
   claim before Bubble.new(on, made_by) { identical(on, grid) and identical(made_by, recipe) }
   claim before Bubble.step(_, on) { identical(on, grid) }
 
+  // The chart goes by as many looks at the watched spot as there were steps, counting step 0.
+  claim before chart.draw(_, ended, counted) { counted.looks.size == ended.steps + 1 }
+
   // No step begins once the time has run out.
   claim before Bubble.step(stepped, _) { stepped.age < schedule.time_limit }
 
