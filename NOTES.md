@@ -1,8 +1,5 @@
 # Notes
 
-## Open question
-- Should `--watch` be able to name a spot that isn't in clear sight? Its ticket allows any place, but rule 10 forbids sending the audience to such a spot, so for now that's a wrong setting. At eye level this rules out the very top, and anything else above about latitude 70. Watching the nearest cell in clear sight instead would count down at a place that the performer didn't name.
-
 ## Rules that always hold
 1. Liquid is counted in whole units, and leaves only by evaporating or dripping. None appears from nowhere.
 2. No cell ever holds less than nothing.
@@ -41,7 +38,7 @@
 - Without a seat, the watched spot is the thinnest one, seen face on.
 - A cell at exactly 70° or 90° from the seat is in the nearer zone, despite rounding. The view from the seat rings the hole unless it's on the far side.
 - With `--watch`, the watched spot is the cell whose middle is nearest that place, from the first step to the pop. Of cells that are equally near as the computer rounds it, it's the first in the grid.
-- Whether `--watch` is in clear sight goes by that cell's middle, and not by the place as it's written. So near 70° from the seat, it can depend on `--detail`.
+- A `--watch` whose nearest cell is out of clear sight is a wrong setting. That goes by that cell's middle, and not by the place as it's written. So near 70° from the seat, it can depend on `--detail`.
 - Without `--watch`, if several cells in clear sight look equally thin, the hole is watched, even where rounding has it lose by less than a billionth of a nanometer. Otherwise it's the first in the grid.
 - The arrow is only in views from the seat. It stays on the bubble, and covers neither the watched spot nor the middle of the hole, though it may cross the ring. So at the pop it may come at a chosen spot from the other side.
 - The pictures give the seat's latitude and longitude in their bottom row, neither rounded nor wrapped around: -270 stays -270.

@@ -42,7 +42,7 @@ A run knows those pictures only by their names and first lines. The names are ch
 
 A puff lands at a latitude (90 is the top) and a longitude (0 faces you, and 90 is on your right). Heading 0 blows upward, and 90 to the right. Strength runs from 0 to 10, and puffs at the same moment add up, even past 10.
 
-Many strong puffs can make a run take many minutes. A lower `--detail` gives a quick preview, but a preview's seconds differ: the default bubble lasts 25.10 s at detail 2, and 22.58 s at 6.
+Many strong puffs can make a run take many minutes. A lower `--detail` gives a quick preview, but a preview's seconds differ: the default bubble lasts 25.10 s at detail 2, and 22.58 s at 6. Its countdown can be much further off: from `--seat -20,0`, Blue leaves 4.62 s at detail 4, but 12.82 s at 6. **Take a countdown only from the full run.**
 
 It exits with 2 for a wrong setting, and with 1 if the pictures can't be saved. That includes a folder that another run is using, or that has a file with only a picture's name.
 
@@ -73,6 +73,8 @@ The spot that looks thinnest wanders. With `--watch`, the watched spot is the ce
 The place has a puff's ranges and directions. It isn't measured from the seat, so `90,0` is always the very top.
 
 **That cell has to be in clear sight, or it's a wrong setting.** At eye level, `69,0` is about as high as you can go. To watch the very top, the seat needs a latitude of 20 or more.
+
+**A place near 70° from the seat may be refused at one detail and accepted at another,** since each detail has its own cells. At eye level, `69,0` is refused at details 0, 2 and 4, and accepted at the rest.
 
 ## What's proved and what's tested
 

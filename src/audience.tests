@@ -13,6 +13,12 @@ pub fn looks(nanometers: F64, degrees: F64) -> F64 {
   nanometers * (1 - degrees.to_radians().sin().powi(2) / (1.33 * 1.33)).sqrt()
 }
 
+test "at eye level, 69,0 is refused at just the details that README.md gives" {
+  detail = each(0..=7)
+  seat = seat_at(0, 0).watching(Grid(detail), Place { latitude: 69, longitude: 0 })
+  expect (seat is none) == (detail is 0 | 2 | 4)
+}
+
 test "exactly 70° or 90° is in the nearer zone, and a little more isn't" {
   (degrees, zone) = each(
     (0.0, Zone.clear),
