@@ -3,7 +3,7 @@ import ./bubble { spotted, uneven }
 import ./drawing { Drawing }
 import ./optics { Patch }
 import ./samples {
-  about_the_wordiest_seat, can_mislead, colors_repeat, ordinary, seat_at, start_at_magenta,
+  about_the_wordiest_seat, can_mislead, go_by_order, ordinary, seat_at, start_at_magenta,
   watch_the_arrow, wordiest_seat,
 }
 
@@ -120,11 +120,11 @@ test "any countdown with colors says that they repeat, and starts at magenta onl
     seen.label("Watch the thinnest spot, usually near the top. Each picture looks straight at it.")
   below = seen.labels.filter(label => advice.y < label.y < seen.images[1].top)
   expected: List<Text> = if titles.has("Magenta") {
-    ["{colors_repeat} {start_at_magenta}"]
+    [start_at_magenta]
   } else if titles.is_empty() {
     []
   } else {
-    [colors_repeat]
+    [go_by_order]
   }
 
   expect below.map(line => line.words) == expected
@@ -148,11 +148,11 @@ test "any spot that thickens into magenta, or later past it, gets the warning, a
   }
 
   expected: Text = if looks[moment] == 330 {
-    colors_repeat  // Yellow came first, so the countdown has no magenta.
+    go_by_order  // Yellow came first, so the countdown has no magenta.
   } else if looks[..moment].has(384) or looks[moment..].has(411) {
     can_mislead
   } else {
-    "{colors_repeat} {start_at_magenta}"
+    start_at_magenta
   }
 
   expect advice_on_order(countdown) == expected

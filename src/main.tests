@@ -8,7 +8,7 @@ import ./audience { degrees_from }
 import ./bubble { Bubble }
 import ./drawing { Drawing }
 import ./samples {
-  about_the_arrows_scale, about_the_scale, can_mislead, colors_repeat, start_at_magenta,
+  about_the_arrows_scale, about_the_scale, can_mislead, go_by_order, start_at_magenta,
   watch_the_arrow,
 }
 import ./words
@@ -396,12 +396,7 @@ test "a bubble that pops after magenta has the whole advice on colors" with scen
         dripped              164,193,243,737
         in the film       15,223,457,804,107
       """
-    expect_show(
-      command,
-      frames: 4,
-      on_colors: ["{colors_repeat} {start_at_magenta}"],
-      summary: summary,
-    )
+    expect_show(command, frames: 4, on_colors: [start_at_magenta], summary: summary)
   })
 }
 
@@ -417,12 +412,7 @@ test "a bubble that's still whole after magenta has the whole advice too" with s
         dripped                            0
         in the film       20,097,653,211,480
       """
-    expect_show(
-      command,
-      frames: 3,
-      on_colors: ["{colors_repeat} {start_at_magenta}"],
-      summary: summary,
-    )
+    expect_show(command, frames: 3, on_colors: [start_at_magenta], summary: summary)
   })
 }
 
@@ -438,7 +428,7 @@ test "a film that starts thinner than magenta isn't said to start there" with sc
         dripped                            0
         in the film        5,788,684,450,098
       """
-    expect_show(command, frames: 3, on_colors: [colors_repeat], summary: summary)
+    expect_show(command, frames: 3, on_colors: [go_by_order], summary: summary)
   })
 }
 
@@ -539,7 +529,7 @@ test "with or without a seat, a film that starts on magenta has the whole advice
     for settings in ["--thickness 400", "--thickness 560 --seat 20,0"] {
       expect run_command("show --detail 0 --time-limit 20ms {settings}").exit_code == 0
       expect saved("chart.svg").contains(">at 0.00 s<")
-      expect saved("chart.svg").contains(">{colors_repeat} {start_at_magenta}<")
+      expect saved("chart.svg").contains(">{start_at_magenta}<")
     }
   })
 }
@@ -596,7 +586,7 @@ test "at eye level, gold comes late, and the hole opens at the rim" with scenari
         The hole opens at the rim.
       """
     place = "latitude 0°, longitude 0°"
-    expect_seated_show(command, 4, place, ["{colors_repeat} {start_at_magenta}"], summary)
+    expect_seated_show(command, 4, place, [start_at_magenta], summary)
   })
 }
 
@@ -620,7 +610,7 @@ test "a top that's exactly 70° from the seat is in clear sight" with scenarios 
         The hole opens in clear sight.
       """
     place = "latitude 20°, longitude 0°"
-    expect_seated_show(command, 4, place, ["{colors_repeat} {start_at_magenta}"], summary)
+    expect_seated_show(command, 4, place, [start_at_magenta], summary)
   })
 }
 
@@ -642,7 +632,7 @@ test "a film that's magenta only face on isn't said to start there from a seat" 
         The hole opens at the rim.
       """
     place = "latitude 0°, longitude -270°"
-    expect_seated_show(command, 3, place, [colors_repeat], summary)
+    expect_seated_show(command, 3, place, [go_by_order], summary)
   })
 }
 
@@ -665,7 +655,7 @@ test "from below, the hole is around the back, and only the small views ring it"
         The hole opens on the far side.
       """
     place = "latitude -20°, longitude 0°"
-    expect_seated_show(command, 4, place, ["{colors_repeat} {start_at_magenta}"], summary)
+    expect_seated_show(command, 4, place, [start_at_magenta], summary)
 
     pop = Drawing(saved("frame-0003.svg"))
     expect pop.hole_rings.size == 2 and pop.hole_rings.all(ring => ring.0 > pop.images[1].left)
@@ -692,7 +682,7 @@ test "a bubble that's still whole gives each color's time from the seat, and no 
         Gold: at 9.94 s, 232 nm
       """
     place = "latitude 12.5°, longitude 140°"
-    expect_seated_show(command, 3, place, ["{colors_repeat} {start_at_magenta}"], summary)
+    expect_seated_show(command, 3, place, [start_at_magenta], summary)
   })
 }
 
@@ -716,7 +706,7 @@ test "a seat overhead counts down by the top's own thickness" with scenarios {
         The hole opens in clear sight.
       """
     place = "latitude 90°, longitude 0°"
-    expect_seated_show(command, 4, place, ["{colors_repeat} {start_at_magenta}"], summary)
+    expect_seated_show(command, 4, place, [start_at_magenta], summary)
   })
 }
 
@@ -796,11 +786,7 @@ fn expect_watched_show(
   place = Place.read(watch) else panic("it isn't a place")
   command = "show --detail {detail} {settings} --seat {seat} --watch {watch}"
   faced = "latitude {eye.latitude}°, longitude {eye.longitude}°"
-  on_colors: List<Text> = if summary.contains("Magenta") {
-    ["{colors_repeat} {start_at_magenta}"]
-  } else {
-    []
-  }
+  on_colors: List<Text> = if summary.contains("Magenta") { [start_at_magenta] } else { [] }
 
   expect_seated_show(command, frames, faced, on_colors, summary)
 
@@ -1015,12 +1001,6 @@ test "a chosen spot that passes magenta only once keeps the cue" with scenarios 
         Gold: 0.98 s left, 210 nm
         The hole opens at the rim.
       """
-    expect_seated_show(
-      command,
-      4,
-      "latitude 0°, longitude 0°",
-      ["{colors_repeat} {start_at_magenta}"],
-      summary,
-    )
+    expect_seated_show(command, 4, "latitude 0°, longitude 0°", [start_at_magenta], summary)
   })
 }

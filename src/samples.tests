@@ -14,13 +14,16 @@ pub fn seat_at(latitude: F64, longitude: F64) -> Seat {
   Seat { place: Place { latitude, longitude } }
 }
 
-// The owner's words for the pictures.
-pub const colors_repeat = "Colors repeat, so go by their order."
-pub const start_at_magenta = "Start at the bright magenta that comes straight after a deep blue."
-pub const watch_the_arrow = "Watch the spot at the arrow. Each picture is from your seat."
+// The owner's words for the three lines that a chart may have about repeating colors.
+pub const go_by_order = "Colors repeat, so go by their order."
+
+pub const start_at_magenta = "Colors repeat, so go by their order. Start at the bright magenta that comes straight after a deep blue."
 
 pub const can_mislead =
   "Colors repeat, and this spot thickens at times, so its countdown can mislead."
+
+// The owner's words for the pictures' other lines.
+pub const watch_the_arrow = "Watch the spot at the arrow. Each picture is from your seat."
 
 pub const about_the_scale =
   "This scale is for the middle of each view. Toward the rim, the same color means a thicker film."
