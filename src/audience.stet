@@ -1,4 +1,7 @@
 // Where the audience sits, what they can see from there, and which spot they should watch.
+//
+// The watched spot is the cell that the countdown follows. It's the chosen spot if the performer
+// gave --watch, and otherwise whichever cell looks thinnest at the time.
 import ./bubble { Bubble, Spot }
 import ./grid { Grid }
 import ./sphere { Place, Vector }
@@ -10,8 +13,8 @@ const least_clear_facing = 0.3420201433256687
 const rounding = 1e-9
 
 pub data Seat {
-  place: Place,             // The place on the bubble that faces the audience.
-  fixed_cell: Int? = none,  // The cell that they watch throughout, if the performer chose one.
+  place: Place,              // The place on the bubble that faces the audience.
+  chosen_cell: Int? = none,  // The cell that they watch throughout, if the performer chose one.
 }
 
 pub table Zone | phrase: Str {
@@ -29,17 +32,19 @@ pub fn zone_at(facing: F64) -> Zone {
 
 pub fn Seat.zone_of(self, point: Vector) -> Zone { zone_at(point.dot(@place.point())) }
 
-// This seat, with its watch fixed on the cell nearest `place`. It's none if that cell isn't in
-// clear sight.
+// This seat, with the cell nearest `place` as its chosen one. It's none if that cell isn't in clear
+// sight.
 pub fn Seat.watching(self, grid: Grid, place: Place) -> Seat? {
   spec nearest = nearest_cell(grid.finest().centers, place.point())
   claim (result is not none) == (@zone_of(grid.finest().centers[nearest]) == :clear)
-  claim if result is some(seat) { identical(seat.place, @place) and seat.fixed_cell == nearest }
+  claim if result is some(seat) {
+    identical(seat.place, @place) and seat.chosen_cell == nearest
+  }
 
   centers = grid.finest().centers
   cell = nearest_cell(centers, place.point())
   if @zone_of(centers[cell]) != :clear { return none }
-  Seat { place: @place, fixed_cell: cell }
+  Seat { place: @place, chosen_cell: cell }
 }
 
 fn nearest_cell(centers: [Vector], point: Vector) -> Int {
@@ -49,32 +54,32 @@ fn nearest_cell(centers: [Vector], point: Vector) -> Int {
   centers.find_max_by(center => center.dot(point)) else panic("a grid has cells")
 }
 
-// The seat's fixed cell, or else the cell in clear sight that looks thinnest. With no seat, it's
+// The seat's chosen cell, or else the cell in clear sight that looks thinnest. With no seat, it's
 // the thinnest of all.
-pub fn watched_spot(grid: Grid, bubble: Bubble, seat: Seat?) -> Spot {
-  claim if seat is none { identical(result, bubble.thinnest()) }
-  claim if seat is some(chosen) {
-    eye = chosen.place.point()
-    if chosen.fixed_cell is some(cell) {
+pub fn watched_spot(grid: Grid, bubble: Bubble, seen_from: Seat?) -> Spot {
+  claim if seen_from is none { identical(result, bubble.thinnest()) }
+  claim if seen_from is some(seat) {
+    eye = seat.place.point()
+    if seat.chosen_cell is some(cell) {
       result.cell == cell and is_seen(result, grid.finest().centers, bubble.thicknesses(), eye)
     } else {
-      is_watched(result, grid.finest().centers, bubble.thicknesses(), bubble.hole, eye)
+      is_thinnest_in_sight(result, grid.finest().centers, bubble.thicknesses(), bubble.hole, eye)
     }
   }
 
   // Nobody is told to watch a cell that's out of clear sight. This is the cosine of 70.000003°.
-  claim if seat is some(chosen) {
-    grid.finest().centers[result.cell].dot(chosen.place.point()) >= 0.3420201
+  claim if seen_from is some(seat) {
+    grid.finest().centers[result.cell].dot(seat.place.point()) >= 0.3420201
   }
 
-  chosen = seat else return bubble.thinnest()
+  seat = seen_from else return bubble.thinnest()
   centers = grid.finest().centers
-  eye = chosen.place.point()
-  if chosen.fixed_cell is some(cell) { return fixed_spot(centers, bubble.thicknesses(), cell, eye) }
+  eye = seat.place.point()
+  if seat.chosen_cell is some(cell) { return chosen_spot(centers, bubble.thicknesses(), cell, eye) }
   thinnest_in_sight(centers, bubble.thicknesses(), bubble.hole, eye)
 }
 
-fn fixed_spot(centers: [Vector], thicknesses: [F64], cell: Int, eye: Vector) -> Spot {
+fn chosen_spot(centers: [Vector], thicknesses: [F64], cell: Int, eye: Vector) -> Spot {
   require zone_at(centers[cell].dot(eye)) == :clear
 
   Spot { cell, nanometers: thicknesses[cell], facing: centers[cell].dot(eye) }
@@ -89,8 +94,8 @@ spec fn is_seen(spot: Spot, centers: [Vector], thicknesses: [F64], eye: Vector) 
     and zone_at(spot.facing) == :clear
 }
 
-// That, and nothing in clear sight beats it.
-spec fn is_watched(
+// The spot is seen, and no other cell in clear sight looks thinner.
+spec fn is_thinnest_in_sight(
   spot: Spot,
   centers: [Vector],
   thicknesses: [F64],
@@ -106,12 +111,12 @@ spec fn is_watched(
 }
 
 fn thinnest_in_sight(centers: [Vector], thicknesses: [F64], hole: Int?, eye: Vector) -> Spot {
-  claim is_watched(result, centers, thicknesses, hole, eye)
+  claim is_thinnest_in_sight(result, centers, thicknesses, hole, eye)
 
   var thinnest: Spot? = none
   for cell, center in centers {
     invariant if thinnest is some(found) {
-      is_watched(found, centers[..cell], thicknesses, hole, eye)
+      is_thinnest_in_sight(found, centers[..cell], thicknesses, hole, eye)
     } else {
       every earlier in 0..cell { zone_at(centers[earlier].dot(eye)) != :clear }
     }

@@ -114,7 +114,7 @@ test "latitude 90 is the very top from any seat, and can be watched from up to 7
   grid = Grid(each(0, 3))
   top = Place { latitude: 90, longitude: each(0.0, -215.0) }
   longitude = each(0.0, 140.0, -360.0)
-  expect seat_at(each(20.0, 55.0, 90.0), longitude).watching(grid, top)?.fixed_cell == 0
+  expect seat_at(each(20.0, 55.0, 90.0), longitude).watching(grid, top)?.chosen_cell == 0
   expect seat_at(each(19.999999, 0.0, -90.0), longitude).watching(grid, top) is none
 }
 
@@ -122,5 +122,5 @@ test "latitude 90 is the very top from any seat, and can be watched from up to 7
 test "clear sight goes by the nearest cell's middle, and not by the place that's named" {
   grid = Grid(0)
   expect seat_at(0, 0).watching(grid, Place { latitude: 62, longitude: 0 }) is none
-  expect seat_at(20, 0).watching(grid, Place { latitude: 75, longitude: 180 })?.fixed_cell == 0
+  expect seat_at(20, 0).watching(grid, Place { latitude: 75, longitude: 180 })?.chosen_cell == 0
 }

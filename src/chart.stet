@@ -116,8 +116,8 @@ fn draw_moment(
   hole: Vector?,
 ) {
   center = grid.finest().centers[spot.cell]
-  if seat is some(chosen) {
-    view = View(grid, chosen.place, small_radius)
+  if seat?.place is some(eye) {
+    view = View(grid, eye, small_radius)
     view.draw(edit page, x, row_middle, thicknesses, hole)
     view.point_at(edit page, x, row_middle, center, hole)
   } else {
@@ -133,7 +133,7 @@ fn describe_seat(edit page: Page, seat: Seat, hole: Vector?) {
     page.label(scale.left, 814, words.hole_zone(seat, point), size: 17, ink: :alarm)
   }
 
-  page.label(scale.left, 838, words.seat(seat), size: 17)
+  page.label(scale.left, 838, words.seat(seat.place), size: 17)
 }
 
 fn caption(edit page: Page, x: Int, title: Str, spot: Spot, when: Str, ink: Ink) {

@@ -53,8 +53,8 @@ pub type Countdown {
   }
   // Each spot is in clear sight.
   claim every seen in @sightings { audience.zone_at(seen.spot.facing) == :clear }
-  // If the seat has a fixed cell, each spot is that one.
-  claim if @seat?.fixed_cell is some(cell) {
+  // If the seat has a chosen cell, each spot is that one.
+  claim if @seat?.chosen_cell is some(cell) {
     every seen in @sightings { seen.spot.cell == cell }
   }
   // `has_strayed` takes every look into account.

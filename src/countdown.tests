@@ -58,9 +58,9 @@ test "a color at the rim or on the far side gives no warning" {
 }
 
 // The top is 70° from this seat. The rest of the film looks thinner, and some of it silver.
-test "a fixed spot gives the only warnings, by its own angle, and none as it thickens again" {
+test "a chosen spot gives the only warnings, by its own angle, and none as it thickens again" {
   grid = Grid(0)
-  var countdown = Countdown(Seat { ..seat_at(20, 0), fixed_cell: 0 })
+  var countdown = Countdown(Seat { ..seat_at(20, 0), chosen_cell: 0 })
   for nanometers in [800, 560, 400, 233, 330, 560] {
     countdown.watch(grid, spotted(grid, ordinary, 0, nanometers, elsewhere: 80))
   }

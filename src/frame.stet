@@ -53,7 +53,7 @@ pub fn Cameras.draw(self, grid: Grid, bubble: Bubble) -> Text {
   draw_scale(edit page, @seat, spot, bubble.recipe.breaking)
   if @seat is some(seat) {
     @front.point_at(edit page, front_x, front_y, grid.finest().centers[spot.cell], hole)
-    page.label(scale.left, scale_top + scale_height + 94, words.seat(seat), size: 17)
+    page.label(scale.left, scale_top + scale_height + 94, words.seat(seat.place), size: 17)
   }
 
   page.source()

@@ -191,8 +191,8 @@ test "the arrow and the marker are at the watched spot's color, wherever it is i
   }
 }
 
-// The fixed cell is the thickest, and in every third frame the bottom has failed.
-test "the arrow and the marker are at a fixed spot's color, though others look thinner" {
+// The chosen cell is the thickest, and in every third frame the bottom has failed.
+test "the arrow and the marker are at a chosen spot's color, though others look thinner" {
   set_time_limit(120s)
   (grid, seat) = (Grid(1), seat_at(20, 30))
   for cell, center in grid.finest().centers {

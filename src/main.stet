@@ -52,9 +52,13 @@ fn Options.recipe(self) -> Recipe {
   }
 }
 
-fn Options.chosen_seat(self, grid: Grid) -> Seat? {
-  // --watch is never ignored, and nothing is refused or fixed without it.
-  claim if succeeds { (result?.fixed_cell is none) == (@watch is none) } else { @watch is not none }
+fn Options.checked_seat(self, grid: Grid) -> Seat? {
+  // --watch is never ignored, and no spot is refused or chosen without it.
+  claim if succeeds {
+    (result?.chosen_cell is none) == (@watch is none)
+  } else {
+    @watch is not none
+  }
 
   seat = Seat { place: try @seat }
   place = @watch else return seat
@@ -69,9 +73,9 @@ claim never uses files except [show.perform]
 claim before show.perform(_, _, _, _, _) { show.perform never called }
 
 // A spot that's out of clear sight is refused before the folder is touched.
-claim before show.perform(_, on, _, _, seat) {
-  if seat is some(chosen) and chosen.fixed_cell is some(cell) {
-    chosen.zone_of(on.finest().centers[cell]) == :clear
+claim before show.perform(_, on, _, _, seen_from) {
+  if seen_from is some(seat) and seat.chosen_cell is some(cell) {
+    seat.zone_of(on.finest().centers[cell]) == :clear
   }
 }
 
@@ -79,7 +83,7 @@ fn main() -> u8 {
   options = cli.read<Options>("bubble") catch e { return cli.report(e) }
   schedule = Schedule { between_frames: options.interval, time_limit: options.time_limit }
   grid = Grid(options.detail)
-  seat = options.chosen_seat(grid) catch e { return cli.report(e) }
+  seat = options.checked_seat(grid) catch e { return cli.report(e) }
   folder = options.folder.path()
   summary = show.perform(folder, grid, options.recipe(), schedule, seat) catch e {
     return io.report(1, "bubble: {e}")

@@ -91,12 +91,12 @@ fn follow(folder: io.Folder, grid: Grid, recipe: Recipe, schedule: Schedule, sea
       and (shown.has_popped() or shown.age >= schedule.time_limit)
   }
 
-  // If the seat has a fixed cell, every arrow points at it, in the frames and on the chart.
+  // If the seat has a chosen cell, every arrow points at it, in the frames and on the chart.
   claim before View.point_at(spot: target) {
-    if seat?.fixed_cell is some(cell) { identical(target, grid.finest().centers[cell]) }
+    if seat?.chosen_cell is some(cell) { identical(target, grid.finest().centers[cell]) }
   }
 
-  // The seat and its fixed cell have no part in making the bubble or in stepping it.
+  // The seat and its chosen cell have no part in making the bubble or in stepping it.
   claim before Bubble.new(on, made_by) { identical(on, grid) and identical(made_by, recipe) }
   claim before Bubble.step(_, on) { identical(on, grid) }
 

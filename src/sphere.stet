@@ -1,4 +1,4 @@
-// Points and directions on a sphere of radius 1. The y axis points up, and z at the audience.
+// Points and directions on a sphere of radius 1. The y axis points up, and z to the front.
 import vectors { vec3 }
 
 pub type Vector = vectors.Vec3<F64>
@@ -6,8 +6,8 @@ pub type Vector = vectors.Vec3<F64>
 pub type Latitude = F64 where -90 <= it <= 90
 pub type Degrees = F64 where -360 <= it <= 360
 
-// A place in degrees. Latitude 90 is the top. Longitude 0 faces the audience, and 90 is on their
-// right.
+// A place in degrees. Latitude 90 is the top. Longitude 0 is the bubble's front, and 90 is to the
+// right of that. Places don't turn with the seat, which may face any of them.
 pub data Place { latitude: Latitude, longitude: Degrees }
 
 pub Place is Shown {
@@ -61,7 +61,7 @@ pub fn Place.east(self) -> Vector {
 // The direction in which latitude grows.
 pub fn Place.north(self) -> Vector { @point().cross(@east()) }
 
-test "seen from the audience, east is to the right and north is up" {
+test "seen from the front, east is to the right and north is up" {
   front = Place { latitude: 0, longitude: 0 }
   expect front.point() == vec3(0.0, 0.0, 1.0)
   expect front.east() == vec3(1.0, 0.0, 0.0)

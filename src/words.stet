@@ -17,17 +17,17 @@ pub fn place(point: Vector) -> Text {
   }
 }
 
-pub fn seat(chosen: Seat) -> Text {
-  "Your seat faces latitude {chosen.place.latitude}°, longitude {chosen.place.longitude}°."
+pub fn seat(faced: Place) -> Text {
+  "Your seat faces latitude {faced.latitude}°, longitude {faced.longitude}°."
 }
 
-pub fn hole_zone(chosen: Seat, hole: Vector) -> Text {
-  "The hole opens {chosen.zone_of(hole).phrase}."
+pub fn hole_zone(seen_from: Seat, hole: Vector) -> Text {
+  "The hole opens {seen_from.zone_of(hole).phrase}."
 }
 
-pub fn recipe(chosen: Recipe) -> Text {
-  "A {chosen.diameter} cm bubble, {chosen.thickness} nm thick at first, "
-    + "with syrupiness {chosen.syrupiness}, evaporating {chosen.evaporation} nm a second"
+pub fn recipe(made_by: Recipe) -> Text {
+  "A {made_by.diameter} cm bubble, {made_by.thickness} nm thick at first, "
+    + "with syrupiness {made_by.syrupiness}, evaporating {made_by.evaporation} nm a second"
 }
 
 fn whole_degrees(degrees: F64) -> Int { degrees.round().to_int() else panic("an angle is finite") }
