@@ -4,12 +4,12 @@ import ./samples { ordinary, seat_at }
 import ./sphere { Degrees, Latitude }
 
 // These two are the owner's definitions, in angles, and share nothing with the code's cosines.
-pub fn degrees_from(seat: Seat, point: Vector) -> F64 {
-  eye = seat.place.point()
-  eye.cross(point).length().atan2(eye.dot(point)).to_degrees()
+pub fn degrees_from(place: Place, point: Vector) -> F64 {
+  from = place.point()
+  from.cross(point).length().atan2(from.dot(point)).to_degrees()
 }
 
-pub fn looks(nanometers: F64, degrees: F64) -> F64 {
+pub fn apparent_thickness_at(nanometers: F64, degrees: F64) -> F64 {
   nanometers * (1 - degrees.to_radians().sin().powi(2) / (1.33 * 1.33)).sqrt()
 }
 
@@ -43,14 +43,15 @@ test "from any seat, the watched spot is in clear sight, and nothing there looks
   film: [u8; 42],
 ) {
   (grid, seat) = (Grid(each(0, 1)), seat_at(latitude, longitude))
-  angles = grid.finest().centers.map(center => degrees_from(seat, center))
+  angles = grid.finest().centers.map(center => degrees_from(seat.place, center))
   bubble = uneven(grid, ordinary, film[..angles.size].map(nanometers => Int(nanometers)))
   spot = watched_spot(grid, bubble, seat)
   expect angles[spot.cell] <= 70 + 1e-6 and spot.nanometers == F64(film[spot.cell])
-  expect spot.apparent_thickness().is_near(looks(spot.nanometers, angles[spot.cell]), 1e-9)
+  expect spot.apparent_thickness()
+    .is_near(apparent_thickness_at(spot.nanometers, angles[spot.cell]), 1e-9)
   for cell, angle in angles {
     if angle <= 70 {
-      expect looks(F64(film[cell]), angle) >= spot.apparent_thickness() - 1e-8
+      expect apparent_thickness_at(F64(film[cell]), angle) >= spot.apparent_thickness() - 1e-8
     }
   }
 }
@@ -63,7 +64,7 @@ test "of cells that have dried up, the hole is watched, but only if it's in clea
   expect bubble.hole == hole and bubble.film.cells.sum() == 0
 
   seat = seat_at(10, 25)
-  is_clear = degrees_from(seat, grid.finest().centers[hole]) <= 70
+  is_clear = degrees_from(seat.place, grid.finest().centers[hole]) <= 70
   expect (watched_spot(grid, bubble, seat).cell == hole) == is_clear
 }
 
@@ -71,7 +72,7 @@ test "the hole wins a tie with its mirror image" {
   (grid, seat) = (Grid(2), seat_at(0, 0))
   centers = grid.finest().centers
   for cell, center in centers {
-    if degrees_from(seat, center) > 70 { continue }
+    if degrees_from(seat.place, center) > 70 { continue }
     mirrored = Vector { ..center, x: -center.x }
     var film = centers.map(other => if (other - mirrored).length() < 1e-6 { 14 } else { 100 })
     film[cell] = 14
@@ -93,8 +94,8 @@ test "the nearest cell is watched, whatever the film, unless it's out of clear s
   film: [u8; 42],
 ) {
   (grid, seat) = (Grid(each(0, 1)), Seat { place: eye })
-  angles = grid.finest().centers.map(center => degrees_from(seat, center))
-  gaps = grid.finest().centers.map(center => degrees_from(Seat { place }, center))
+  angles = grid.finest().centers.map(center => degrees_from(seat.place, center))
+  gaps = grid.finest().centers.map(center => degrees_from(place, center))
   cells = List.filled_by(gaps.size, cell => cell)
   nearest = cells.filter(cell => gaps.all(gap => gaps[cell] <= gap + 1e-6))
   watching = seat.watching(grid, place) else {
@@ -107,7 +108,8 @@ test "the nearest cell is watched, whatever the film, unless it's out of clear s
   expect nearest.has(spot.cell) and angles[spot.cell] <= 70 + 1e-6
   expect spot.cell == watched_spot(grid, Bubble(grid, ordinary), watching).cell
   expect spot.nanometers == F64(film[spot.cell])
-  expect spot.apparent_thickness().is_near(looks(spot.nanometers, angles[spot.cell]), 1e-9)
+  expect spot.apparent_thickness()
+    .is_near(apparent_thickness_at(spot.nanometers, angles[spot.cell]), 1e-9)
 }
 
 test "latitude 90 is the very top from any seat, and can be watched from up to 70° away" {

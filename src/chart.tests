@@ -1,4 +1,4 @@
-import ./audience { degrees_from, looks }
+import ./audience { apparent_thickness_at, degrees_from }
 import ./bubble { spotted, uneven }
 import ./drawing { Drawing }
 import ./optics { Patch }
@@ -171,12 +171,13 @@ test "with a seat, each picture is from there, upright, with an arrow at the spo
   ]
   (grid, seat) = (Grid(1), seat_at(12.5, 140))
   centers = grid.finest().centers
-  in_sight = List.filled_by(42, cell => cell).filter(cell => degrees_from(seat, centers[cell]) < 70)
+  in_sight =
+    List.filled_by(42, cell => cell).filter(cell => degrees_from(seat.place, centers[cell]) < 70)
 
   var countdown = Countdown(seat), bubble = Bubble(grid, ordinary), films = List<List<F64>>()
   for at, (title, apparent) in moments {
-    angle = degrees_from(seat, centers[in_sight[at]])
-    nanometers = (F64(apparent) / looks(1, angle)).to_int_clamped()
+    angle = degrees_from(seat.place, centers[in_sight[at]])
+    nanometers = (F64(apparent) / apparent_thickness_at(1, angle)).to_int_clamped()
     var film = List.filled(42, apparent * 3 / 2)
     film[in_sight[at]] = nanometers
     film[1] = if title == ending { last_at_bottom } else { 20 }

@@ -87,7 +87,7 @@ test "each warning is named for the color that it's painted" {
 
 test "each warning is named for the color that its spot shows from the seat" {
   (grid, seat) = (Grid(0), seat_at(10 * F64(each(2..=9)), 0))
-  facing = degrees_from(seat, grid.finest().centers[0]).to_radians().cos()
+  facing = degrees_from(seat.place, grid.finest().centers[0]).to_radians().cos()
   var named = List<Warning>()
   for nanometers in reverse 0..600 {
     var countdown = Countdown(seat)

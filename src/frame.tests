@@ -139,15 +139,16 @@ test "a seat's views are from there, from above and from the far side, and ring 
   set_time_limit(120s)
   (latitude, longitude) = each((-20.0, 0.0), (0.0, -270.0), (35.0, 140.0))
   (grid, seat) = (Grid(0), seat_at(latitude, longitude))
-  viewers = [seat, seat_at(90, 0), seat_at(-latitude, longitude + 180)]
+  far_side = Place { latitude: -latitude, longitude: longitude + 180 }
+  eyes = [seat.place, Place { latitude: 90, longitude: 0 }, far_side]
   cameras = Cameras(grid, seat)
   for cell, center in grid.finest().centers {
     seen = Drawing(cameras.draw(grid, spotted(grid, ordinary, cell, 0, elsewhere: 100)))
     var rings = 0
-    for at, viewer in viewers {
-      if degrees_from(viewer, center) > 90.001 { continue }
+    for at, eye in eyes {
+      if degrees_from(eye, center) > 90.001 { continue }
       (x, y) = seen.hole_rings[rings]
-      expected = seen.images[at].position_of(center, viewer.place)
+      expected = seen.images[at].position_of(center, eye)
       expect (expected.x - F64(x)).hypot(expected.y - F64(y)) < 1
       expect is_on_darkest((x, y), seen.images[at])
       rings += 1
@@ -162,7 +163,7 @@ test "a seat's views are from there, from above and from the far side, and ring 
 }
 
 fn expect_watched(seen: Drawing, seat: Seat, center: Vector, nanometers: Int) {
-  angle = degrees_from(seat, center)
+  angle = degrees_from(seat.place, center)
   (view, strip) = (seen.images[0], seen.images[3])
   patch = Patch { nanometers: F64(nanometers), facing: angle.to_radians().cos() }
   spot = view.position_of(center, seat.place)
@@ -180,7 +181,7 @@ test "the arrow and the marker are at the watched spot's color, wherever it is i
   (grid, seat) = (Grid(1), seat_at(20, 30))
   cameras = Cameras(grid, seat)
   for cell, center in grid.finest().centers {
-    angle = degrees_from(seat, center)
+    angle = degrees_from(seat.place, center)
     if angle > 70.001 { continue }
     nanometers = [100, 200, 300, 500][cell % 4]
     var film = List.filled(42, nanometers * 3 / 2)
@@ -196,7 +197,7 @@ test "the arrow and the marker are at a chosen spot's color, though others look 
   set_time_limit(120s)
   (grid, seat) = (Grid(1), seat_at(20, 30))
   for cell, center in grid.finest().centers {
-    angle = degrees_from(seat, center)
+    angle = degrees_from(seat.place, center)
     if angle > 70.001 { continue }
     nanometers = [100, 200, 300, 500][cell % 4]
     var film = List.filled(42, nanometers * 2 / 3)

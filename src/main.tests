@@ -791,8 +791,8 @@ fn expect_watched_show(
   expect_seated_show(command, frames, faced, on_colors, summary)
 
   grid = Grid(detail)
-  center = grid.finest().centers.min_by(other => degrees_from(Seat { place }, other))
-    else panic("a grid has cells")
+  center =
+    grid.finest().centers.min_by(other => degrees_from(place, other)) else panic("a grid has cells")
   for number in 0..frames {
     frame = Drawing(saved("frame-{number.zero_pad(4)}.svg"))
     expect frame.arrows[0].points_at(frame.images[0].position_of(center, eye))
