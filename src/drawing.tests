@@ -68,6 +68,12 @@ pub fn Drawing.expect_clear(self, label: Label) {
   expect @areas.filter(other => other.touches(area)) == [area]
 }
 
+// The lines that are centered under a picture.
+pub fn Drawing.caption_of(self, picture: Image) -> List<Text> {
+  (x, y) = picture.middle()
+  @labels.filter(label => label.x == x and label.y > y).map(label => label.words)
+}
+
 // The thicknesses that are printed under the scale, and where each stands.
 pub fn Drawing.numbers(self) -> List<(Int, Int)> {
   @labels.filter_map(label => label.words.trim_suffix("+ nm").to_int().map(n => (n, label.x)))

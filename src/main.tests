@@ -4,20 +4,17 @@ import sim
 import server/scenarios {
   CommandResult, check_concurrent, main_host, read_file, run_command, write_file,
 }
-import ./audience { degrees_from }
 import ./bubble { Bubble }
 import ./drawing { Drawing }
-import ./samples {
-  about_the_arrows_scale, about_the_scale, can_mislead, go_by_order, start_at_magenta,
-  watch_the_arrow,
-}
+import ./runs/expected { Expected, expect_show }
+import ./samples { can_mislead, go_by_order, start_at_magenta }
 import ./words
 
-fn with_tool(scene: fn()) {
+pub fn with_tool(scene: fn()) {
   scenarios.run(main, autostart: false, files: [("notes.txt", "mine")], scene)
 }
 
-fn saved(name: Str) -> Text { read_file("show/{name}") else panic("{name} wasn't saved") }
+pub fn saved(name: Str) -> Text { read_file("show/{name}") else panic("{name} wasn't saved") }
 
 test "the chart shows the breaking thickness" with scenarios {
   with_tool(() => {
@@ -367,23 +364,6 @@ test "a folder that can't be made is reported" with scenarios {
   })
 }
 
-// Checks what a run prints, what its chart says of repeating colors, and each frame's line about
-// its scale.
-fn expect_show(command: Str, frames: Int, on_colors: List<Text>, summary: Str) {
-  ran = run_command(command)
-  expect ran.exit_code == 0 and ran.stdout == "{summary}\n"
-
-  chart = Drawing(saved("chart.svg"))
-  lines = chart.labels.filter(label => label.words.contains("repeat"))
-  expect lines.map(line => line.words) == on_colors
-  for line in lines { chart.expect_clear(line) }
-
-  for number in 0..frames {
-    frame = Drawing(saved("frame-{number.zero_pad(4)}.svg"))
-    frame.expect_clear(frame.label(about_the_scale))
-  }
-}
-
 test "a bubble that pops after magenta has the whole advice on colors" with scenarios {
   with_tool(() => {
     command = "show --detail 2 --interval 9s"
@@ -396,7 +376,7 @@ test "a bubble that pops after magenta has the whole advice on colors" with scen
         dripped              164,193,243,737
         in the film       15,223,457,804,107
       """
-    expect_show(command, frames: 4, on_colors: [start_at_magenta], summary: summary)
+    expect_show(command, Expected { summary, frames: 4, on_colors: start_at_magenta })
   })
 }
 
@@ -412,7 +392,7 @@ test "a bubble that's still whole after magenta has the whole advice too" with s
         dripped                            0
         in the film       20,097,653,211,480
       """
-    expect_show(command, frames: 3, on_colors: [start_at_magenta], summary: summary)
+    expect_show(command, Expected { summary, frames: 3, on_colors: start_at_magenta })
   })
 }
 
@@ -428,7 +408,7 @@ test "a film that starts thinner than magenta isn't said to start there" with sc
         dripped                            0
         in the film        5,788,684,450,098
       """
-    expect_show(command, frames: 3, on_colors: [go_by_order], summary: summary)
+    expect_show(command, Expected { summary, frames: 3, on_colors: go_by_order })
   })
 }
 
@@ -444,7 +424,7 @@ test "a film that pops at once, at the scale's left end, has no advice on colors
         dripped                            0
         in the film            8,617,087,260
       """
-    expect_show(command, frames: 1, on_colors: [], summary: summary)
+    expect_show(command, Expected { summary, frames: 1, on_colors: none })
   })
 }
 
@@ -460,7 +440,7 @@ test "a film that stays past the scale's right end has no advice on colors" with
         dripped              172,206,845,330
         in the film        3,171,223,011,550
       """
-    expect_show(command, frames: 2, on_colors: [], summary: summary)
+    expect_show(command, Expected { summary, frames: 2, on_colors: none })
   })
 }
 
@@ -476,7 +456,7 @@ test "a film that pops in the scale's middle has no advice on colors" with scena
         dripped                            0
         in the film       24,952,091,688,408
       """
-    expect_show(command, frames: 2, on_colors: [], summary: summary)
+    expect_show(command, Expected { summary, frames: 2, on_colors: none })
   })
 }
 
@@ -492,7 +472,7 @@ test "puffs at the same moment may add up past the strength of one" with scenari
         dripped                            0
         in the film       21,084,041,099,160
       """
-    expect_show(command, frames: 3, on_colors: [], summary: summary)
+    expect_show(command, Expected { summary, frames: 3, on_colors: none })
   })
 }
 
@@ -534,38 +514,6 @@ test "with or without a seat, a film that starts on magenta has the whole advice
   })
 }
 
-// Checks what a run from a seat prints, and that its chart and each frame say the same.
-fn expect_seated_show(command: Str, frames: Int, place: Str, on_colors: List<Text>, summary: Str) {
-  ran = run_command(command)
-  expect ran.exit_code == 0 and ran.stdout == "{summary}\n"
-
-  about_the_seat = "Your seat faces {place}."
-  chart = Drawing(saved("chart.svg"))
-  said = chart.labels.map(label => label.words)
-  on_hole = summary.lines().filter(line => line.contains("The hole")).map(line => copy line.trim())
-  expect said.filter(line => line.contains("repeat")) == on_colors
-  expect said.filter(line => line.contains("The hole")) == on_hole
-  for line in on_colors + on_hole + [watch_the_arrow, about_the_seat] {
-    chart.expect_clear(chart.label(line))
-  }
-
-  captions = chart.images[1..chart.images.size - 1].map(picture => {
-    (x, y) = picture.middle()
-    below = chart.labels.filter(label => label.x == x and label.y > y)
-    "  {below[0].words}: {below[1].words}, {below[2].words}"
-  })
-
-  expect captions == summary.lines().filter(line => line.ends_with(" nm")).map(line => copy line)
-  expect chart.arrows.size == captions.size + 1
-
-  for number in 0..frames {
-    frame = Drawing(saved("frame-{number.zero_pad(4)}.svg"))
-    expect frame.arrows.size == 1
-    frame.expect_clear(frame.label(about_the_arrows_scale))
-    frame.expect_clear(frame.label(about_the_seat))
-  }
-}
-
 test "at eye level, gold comes late, and the hole opens at the rim" with scenarios {
   with_tool(() => {
     command = "show --detail 4 --interval 10s --seat 0,0"
@@ -585,8 +533,7 @@ test "at eye level, gold comes late, and the hole opens at the rim" with scenari
         Silver: 3.20 s left, 126 nm
         The hole opens at the rim.
       """
-    place = "latitude 0°, longitude 0°"
-    expect_seated_show(command, 4, place, [start_at_magenta], summary)
+    expect_show(command, Expected { summary, frames: 4, on_colors: start_at_magenta })
   })
 }
 
@@ -609,8 +556,7 @@ test "a top that's exactly 70° from the seat is in clear sight" with scenarios 
         Silver: 8.40 s left, 126 nm
         The hole opens in clear sight.
       """
-    place = "latitude 20°, longitude 0°"
-    expect_seated_show(command, 4, place, [start_at_magenta], summary)
+    expect_show(command, Expected { summary, frames: 4, on_colors: start_at_magenta })
   })
 }
 
@@ -631,8 +577,7 @@ test "a film that's magenta only face on isn't said to start there from a seat" 
         Silver: 6.00 s left, 126 nm
         The hole opens at the rim.
       """
-    place = "latitude 0°, longitude -270°"
-    expect_seated_show(command, 3, place, [go_by_order], summary)
+    expect_show(command, Expected { summary, frames: 3, on_colors: go_by_order })
   })
 }
 
@@ -654,8 +599,7 @@ test "from below, the hole is around the back, and only the small views ring it"
         Gold: 1.14 s left, 231 nm
         The hole opens on the far side.
       """
-    place = "latitude -20°, longitude 0°"
-    expect_seated_show(command, 4, place, [start_at_magenta], summary)
+    expect_show(command, Expected { summary, frames: 4, on_colors: start_at_magenta })
 
     pop = Drawing(saved("frame-0003.svg"))
     expect pop.hole_rings.size == 2 and pop.hole_rings.all(ring => ring.0 > pop.images[1].left)
@@ -681,8 +625,7 @@ test "a bubble that's still whole gives each color's time from the seat, and no 
         Blue: at 6.50 s, 344 nm
         Gold: at 9.94 s, 232 nm
       """
-    place = "latitude 12.5°, longitude 140°"
-    expect_seated_show(command, 3, place, [start_at_magenta], summary)
+    expect_show(command, Expected { summary, frames: 3, on_colors: start_at_magenta })
   })
 }
 
@@ -705,8 +648,7 @@ test "a seat overhead counts down by the top's own thickness" with scenarios {
         Silver: 6.54 s left, 89 nm
         The hole opens in clear sight.
       """
-    place = "latitude 90°, longitude 0°"
-    expect_seated_show(command, 4, place, [start_at_magenta], summary)
+    expect_show(command, Expected { summary, frames: 4, on_colors: start_at_magenta })
   })
 }
 
@@ -725,8 +667,7 @@ test "a film that pops at once has no warning colors from the seat" with scenari
         No warning colors.
         The hole opens on the far side.
       """
-    place = "latitude -90°, longitude 0°"
-    expect_seated_show(command, 1, place, [], summary)
+    expect_show(command, Expected { summary, frames: 1, on_colors: none })
   })
 }
 
@@ -771,47 +712,9 @@ test "a chosen spot changes neither the summary, the film nor the rings" with sc
   })
 }
 
-// Checks a run as expect_seated_show does, and that every arrow is at the cell nearest `watch`,
-// which ends up `nanometers` thick.
-fn expect_watched_show(
-  detail: Detail,
-  settings: Str,
-  seat: Str,
-  watch: Str,
-  frames: Int,
-  nanometers: Int,
-  summary: Str,
-) {
-  eye = Place.read(seat) else panic("it isn't a place")
-  place = Place.read(watch) else panic("it isn't a place")
-  command = "show --detail {detail} {settings} --seat {seat} --watch {watch}"
-  faced = "latitude {eye.latitude}°, longitude {eye.longitude}°"
-  on_colors: List<Text> = if summary.contains("Magenta") { [start_at_magenta] } else { [] }
-
-  expect_seated_show(command, frames, faced, on_colors, summary)
-
-  grid = Grid(detail)
-  center =
-    grid.finest().centers.min_by(other => degrees_from(place, other)) else panic("a grid has cells")
-  for number in 0..frames {
-    frame = Drawing(saved("frame-{number.zero_pad(4)}.svg"))
-    expect frame.arrows[0].points_at(frame.images[0].position_of(center, eye))
-    if number == frames - 1 {
-      expect frame.lines_in(:bright) == [frame.label("watched spot: {nanometers} nm").x]
-    }
-  }
-
-  chart = Drawing(saved("chart.svg"))
-  for at, arrow in chart.arrows {
-    expect arrow.points_at(chart.images[1 + at].position_of(center, eye))
-  }
-
-  expect chart.label("{nanometers} nm").x == chart.images[chart.images.size - 1].middle().0
-}
-
 test "a chosen spot stays put while the liquid swirls past" with scenarios {
   with_tool(() => {
-    settings = "--interval 10s"
+    command = "show --detail 4 --interval 10s --seat 0,0 --watch 60,10"
     summary = """
       Popped after 22.84 s (step 1142), at latitude 82°, longitude 0°.
       Saved 4 frames and chart.svg. The last is frame-0003.svg.
@@ -828,13 +731,18 @@ test "a chosen spot stays put while the liquid swirls past" with scenarios {
         Silver: 0.76 s left, 117 nm
         The hole opens at the rim.
       """
-    expect_watched_show(4, settings, "0,0", "60,10", 4, 59, summary)
+    expect_show(command, Expected {
+      summary,
+      frames: 4,
+      on_colors: start_at_magenta,
+      chosen_spot_nm: 59,
+    })
   })
 }
 
 test "the very top can be chosen, and is watched as the hole opens in it" with scenarios {
   with_tool(() => {
-    settings = "--still --interval 10s"
+    command = "show --detail 3 --still --interval 10s --seat 30,0 --watch 90,0"
     summary = """
       Popped after 21.92 s (step 1096), at the very top.
       Saved 4 frames and chart.svg. The last is frame-0003.svg.
@@ -851,13 +759,18 @@ test "the very top can be chosen, and is watched as the hole opens in it" with s
         Silver: 7.98 s left, 118 nm
         The hole opens in clear sight.
       """
-    expect_watched_show(3, settings, "30,0", "90,0", 4, 9, summary)
+    expect_show(command, Expected {
+      summary,
+      frames: 4,
+      on_colors: start_at_magenta,
+      chosen_spot_nm: 9,
+    })
   })
 }
 
 test "a chosen spot isn't measured from the seat, and its longitude wraps around" with scenarios {
   with_tool(() => {
-    settings = "--time-limit 10s --interval 5s"
+    command = "show --detail 3 --time-limit 10s --interval 5s --seat 12.5,140 --watch 62.5,-215"
     summary = """
       Still whole after 10.00 s (step 500). Raise --time-limit to follow it further.
       Saved 3 frames and chart.svg. The last is frame-0002.svg.
@@ -871,13 +784,18 @@ test "a chosen spot isn't measured from the seat, and its longitude wraps around
         Yellow: at 6.10 s, 426 nm
         Blue: at 9.24 s, 307 nm
       """
-    expect_watched_show(3, settings, "12.5,140", "62.5,-215", 3, 286, summary)
+    expect_show(command, Expected {
+      summary,
+      frames: 3,
+      on_colors: start_at_magenta,
+      chosen_spot_nm: 286,
+    })
   })
 }
 
 test "a chosen spot on the underside gives no warning" with scenarios {
   with_tool(() => {
-    settings = "--still --interval 10s"
+    command = "show --detail 3 --still --interval 10s --seat -20,0 --watch -45,20"
     summary = """
       Popped after 21.92 s (step 1096), at the very top.
       Saved 4 frames and chart.svg. The last is frame-0003.svg.
@@ -890,13 +808,13 @@ test "a chosen spot on the underside gives no warning" with scenarios {
         No warning colors.
         The hole opens on the far side.
       """
-    expect_watched_show(3, settings, "-20,0", "-45,20", 4, 771, summary)
+    expect_show(command, Expected { summary, frames: 4, on_colors: none, chosen_spot_nm: 771 })
   })
 }
 
 test "at the pop, the ring goes to the top, and the arrow stays on the chosen spot" with scenarios {
   with_tool(() => {
-    settings = "--still --thickness 400 --interval 10s"
+    command = "show --detail 2 --still --thickness 400 --interval 10s --seat 40,30 --watch 42,33"
     summary = """
       Popped after 17.60 s (step 880), at the very top.
       Saved 3 frames and chart.svg. The last is frame-0002.svg.
@@ -912,7 +830,12 @@ test "at the pop, the ring goes to the top, and the arrow stays on the chosen sp
         Gold: 4.06 s left, 165 nm
         The hole opens in clear sight.
       """
-    expect_watched_show(2, settings, "40,30", "42,33", 3, 105, summary)
+    expect_show(command, Expected {
+      summary,
+      frames: 3,
+      on_colors: start_at_magenta,
+      chosen_spot_nm: 105,
+    })
 
     pop = Drawing(saved("frame-0002.svg"))
     (x, y) = pop.images[0].middle()
@@ -941,7 +864,12 @@ test "a spot that turns magenta twice gets a warning in place of the cue" with s
         Silver: 2.08 s left, 122 nm
         The hole opens at the rim.
       """
-    expect_seated_show(command, 4, "latitude 0°, longitude 0°", [can_mislead], summary)
+    expect_show(command, Expected {
+      summary,
+      frames: 4,
+      on_colors: can_mislead,
+      chosen_spot_nm: 19,
+    })
   })
 }
 
@@ -960,7 +888,12 @@ test "a spot that thickens into magenta gets the warning" with scenarios {
         Magenta: 7.96 s left, 414 nm
         The hole opens on the far side.
       """
-    expect_seated_show(command, 3, "latitude -30°, longitude 0°", [can_mislead], summary)
+    expect_show(command, Expected {
+      summary,
+      frames: 3,
+      on_colors: can_mislead,
+      chosen_spot_nm: 431,
+    })
   })
 }
 
@@ -979,7 +912,7 @@ test "the warning needs neither a pop nor a chosen spot" with scenarios {
       From the seat:
         Magenta: at 3.30 s, 543 nm
       """
-    expect_seated_show(command, 3, "latitude -90°, longitude 0°", [can_mislead], summary)
+    expect_show(command, Expected { summary, frames: 3, on_colors: can_mislead })
   })
 }
 
@@ -1001,6 +934,11 @@ test "a chosen spot that passes magenta only once keeps the cue" with scenarios 
         Gold: 0.98 s left, 210 nm
         The hole opens at the rim.
       """
-    expect_seated_show(command, 4, "latitude 0°, longitude 0°", [start_at_magenta], summary)
+    expect_show(command, Expected {
+      summary,
+      frames: 4,
+      on_colors: start_at_magenta,
+      chosen_spot_nm: 115,
+    })
   })
 }
