@@ -1,6 +1,6 @@
 // These tests run the real main on a simulated machine, and try its settings. Those in runs/ do the
 // same for the pop, the colors, the folder, --seat and --watch.
-import server/scenarios { read_file, run_command }
+import server/scenarios { main_host, read_file, run_command }
 import ./bubble { Bubble }
 import ./runs/expected { Expected, expect_show }
 import ./words
@@ -87,6 +87,14 @@ test "a setting that's out of range is refused by name" with scenarios {
   })
 }
 
+test "a puff that's too strong is refused, and no folder is made" with scenarios {
+  with_tool(() => {
+    ran = run_command("show --detail 0 --puff 1,0,0,90,11")
+    expect ran.exit_code == 2 and ran.stdout == "" and ran.stderr.contains("strength")
+    expect not main_host().run_function(() => io.exists("show"))
+  })
+}
+
 test "a hundred puffs at once are followed, and one more is refused" with scenarios {
   with_tool(() => {
     puff = " --puff 0,0,0,0,10"
@@ -107,6 +115,22 @@ test "puffs at the same moment may add up past the strength of one" with scenari
         evaporated           493,193,943,840
         dripped                            0
         in the film       21,084,041,099,160
+      """
+    expect_show(command, Expected { summary, frames: 3, on_colors: none })
+  })
+}
+
+test "with no evaporation, a thick film loses liquid only by dripping" with scenarios {
+  with_tool(() => {
+    command = "show --detail 2 --thickness 5000 --evaporation 0 --still --time-limit 2s"
+    summary = """
+      Still whole after 2.00 s (step 100). Raise --time-limit to follow it further.
+      Saved 3 frames and chart.svg. The last is frame-0002.svg.
+      Liquid, in attoliters:
+        at the start     154,123,107,450,000
+        evaporated                         0
+        dripped            3,069,565,711,265
+        in the film      151,053,541,738,735
       """
     expect_show(command, Expected { summary, frames: 3, on_colors: none })
   })

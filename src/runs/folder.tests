@@ -52,6 +52,15 @@ test "the performer's own file is kept, even if it's named like a frame" with sc
   })
 }
 
+test "a first run that finds a file in the way saves nothing" with scenarios {
+  with_tool(() => {
+    write_file("show/frame-0100.svg", "my own title card\n")
+    ran = run_command("show --detail 0 --thickness 9")
+    expect ran.exit_code == 1 and ran.stdout == "" and ran.stderr.contains("frame-0100.svg")
+    expect files_in("show").size == 1 and saved("frame-0100.svg") == "my own title card\n"
+  })
+}
+
 test "a picture that was renamed with a date is kept, and doesn't stop the run" with scenarios {
   with_tool(() => {
     retouched = """

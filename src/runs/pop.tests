@@ -2,6 +2,7 @@
 import server/scenarios { read_file, run_command }
 import ../drawing { Drawing }
 import ../main { drying, saved, with_tool }
+import ./expected { Expected, expect_show }
 
 test "the pop is the last frame, even between two intervals" with scenarios {
   with_tool(() => {
@@ -63,5 +64,21 @@ test "a bubble that outlasts the time limit isn't said to pop" with scenarios {
     expect ran.exit_code == 0 and ran.stdout.starts_with("Still whole after 0.88 s (step 44).")
     expect not saved("frame-0001.svg").contains("Pop!")
     expect not saved("chart.svg").contains("Pop!") and not saved("chart.svg").contains(" s left")
+  })
+}
+
+test "a film that starts exactly at the breaking thickness holds until step 1" with scenarios {
+  with_tool(() => {
+    command = "show --detail 1 --thickness 15 --breaking 15"
+    summary = """
+      Popped after 0.02 s (step 1), at the very top.
+      Saved 2 frames and chart.svg. The last is frame-0001.svg.
+      Liquid, in attoliters:
+        at the start         437,472,427,410
+        evaporated             4,666,372,560
+        dripped                            0
+        in the film          432,806,054,850
+      """
+    expect_show(command, Expected { summary, frames: 2, on_colors: none })
   })
 }

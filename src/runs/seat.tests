@@ -218,3 +218,45 @@ test "the warning needs neither a pop nor a chosen spot" with scenarios {
     expect_show(command, Expected { summary, frames: 3, on_colors: can_mislead })
   })
 }
+
+test "a run of three steps draws each once, and has no color or hole to report" with scenarios {
+  with_tool(() => {
+    command = "show --detail 1 --interval 5ms --time-limit 50ms --seat 0,0"
+    summary = """
+      Still whole after 0.06 s (step 3). Raise --time-limit to follow it further.
+      Saved 4 frames and chart.svg. The last is frame-0003.svg.
+      Liquid, in attoliters:
+        at the start      20,415,379,945,800
+        evaporated            13,999,117,668
+        dripped                            0
+        in the film       20,401,380,828,132
+      From the seat:
+        No warning colors.
+      """
+    expect_show(command, Expected { summary, frames: 4, on_colors: none })
+  })
+}
+
+test "a hole that a puff has blown down the front opens in clear sight" with scenarios {
+  with_tool(() => {
+    command = "show --detail 4 --interval 1h --size 100 --evaporation 200 --breaking 1"
+      + " --puff 2,70,0,180,6 --seat 0,0"
+    summary = """
+      Popped after 3.46 s (step 185), at latitude 20°, longitude 0°.
+      Saved 2 frames and chart.svg. The last is frame-0001.svg.
+      Liquid, in attoliters:
+        at the start   2,196,486,928,965,000
+        evaporated     2,171,324,141,204,111
+        dripped                            0
+        in the film       25,162,787,760,889
+      From the seat:
+        Magenta: 2.86 s left, 577 nm
+        Yellow: 2.36 s left, 476 nm
+        Blue: 1.70 s left, 343 nm
+        Gold: 1.16 s left, 230 nm
+        Silver: 0.62 s left, 122 nm
+        The hole opens in clear sight.
+      """
+    expect_show(command, Expected { summary, frames: 2, on_colors: start_at_magenta })
+  })
+}

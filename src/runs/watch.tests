@@ -257,3 +257,60 @@ test "a chosen spot that passes magenta only once keeps the cue" with scenarios 
     })
   })
 }
+
+test "a chosen spot's colors count even if each lasts only one step" with scenarios {
+  with_tool(() => {
+    command = "show --detail 1 --thickness 395 --syrupiness 1000 --evaporation 4000"
+      + " --seat 90,0 --watch 90,0"
+    summary = """
+      Popped after 0.10 s (step 5), at the very top.
+      Saved 2 frames and chart.svg. The last is frame-0001.svg.
+      Liquid, in attoliters:
+        at the start      11,520,107,255,130
+        evaporated        11,520,107,255,130
+        dripped                            0
+        in the film                        0
+      From the seat:
+        Magenta: 0.10 s left, 395 nm
+        Blue: 0.06 s left, 234 nm
+        Gold: 0.04 s left, 154 nm
+        Silver: 0.02 s left, 74 nm
+        The hole opens in clear sight.
+      """
+    expect_show(command, Expected {
+      summary,
+      frames: 2,
+      on_colors: start_at_magenta,
+      chosen_spot_nm: 0,
+    })
+  })
+}
+
+// The place is 85° from the seat. Its nearest cell is the very top, which is 70° away.
+test "a place out of clear sight can be chosen if its nearest cell is in it" with scenarios {
+  with_tool(() => {
+    command = "show --detail 0 --still --syrupiness 0.5 --interval 1m --seat 20,0 --watch 75,180"
+    summary = """
+      Popped after 20.68 s (step 1034), at the very top.
+      Saved 2 frames and chart.svg. The last is frame-0001.svg.
+      Liquid, in attoliters:
+        at the start      16,755,447,424,800
+        evaporated         3,960,030,317,088
+        dripped                            0
+        in the film       12,795,417,107,712
+      From the seat:
+        Magenta: 19.08 s left, 578 nm
+        Yellow: 17.56 s left, 480 nm
+        Blue: 14.96 s left, 345 nm
+        Gold: 12.04 s left, 232 nm
+        Silver: 8.10 s left, 126 nm
+        The hole opens in clear sight.
+      """
+    expect_show(command, Expected {
+      summary,
+      frames: 2,
+      on_colors: start_at_magenta,
+      chosen_spot_nm: 9,
+    })
+  })
+}
