@@ -57,42 +57,52 @@ test "a film that's off the scale has the gray at its end, or nearly that toward
   }
 }
 
+// One picture of a countdown. `apparent` is how thick its spot looks, in nanometers.
+data Stage { title: Text, apparent: Int, age: Duration }
+
+// Every color in turn, and then the ending, which is "Pop!" or "Whole".
+fn stages_until(ending: Str, apparent: Int) -> List<Stage> {
+  [
+    Stage { title: "Magenta", apparent: 400, age: 1s },
+    Stage { title: "Yellow", apparent: 330, age: 2s },
+    Stage { title: "Blue", apparent: 230, age: 4s },
+    Stage { title: "Gold", apparent: 150, age: 7s },
+    Stage { title: "Silver", apparent: 70, age: 11s },
+    Stage { title: ending, apparent, age: 16s },
+  ]
+}
+
+// `nanometers` is the spot's real thickness.
+fn Stage.caption(self, ending: Str, nanometers: F64) -> List<Text> {
+  when = if ending == "Pop!" and @title != ending {
+    "{16 - @age.seconds()}.00 s left"
+  } else {
+    "at {@age.seconds()}.00 s"
+  }
+
+  [@title, when, "{nanometers} nm"]
+}
+
 // The thin spot is in another cell at each moment, so a picture of the wrong one would miss it.
 test "each countdown picture looks at the thinnest spot as it was then" {
   (ending, last_thickness) = each(("Pop!", 14), ("Whole", 20))
-  moments = [
-    ("Magenta", 400, 1s),
-    ("Yellow", 330, 2s),
-    ("Blue", 230, 4s),
-    ("Gold", 150, 7s),
-    ("Silver", 70, 11s),
-    (ending, last_thickness, 16s),
-  ]
-
+  stages = stages_until(ending, apparent: last_thickness)
   grid = Grid(0)
   var countdown = Countdown(), bubble = Bubble(grid, ordinary)
-  for at, (_, nanometers, age) in moments {
-    bubble =
-      spotted(grid, ordinary, 2 * at + 1, nanometers, elsewhere: nanometers * 3 / 2, age: age)
+  for at, stage in stages {
+    elsewhere = stage.apparent * 3 / 2
+    bubble = spotted(grid, ordinary, 2 * at + 1, stage.apparent, elsewhere, stage.age)
     countdown.watch(grid, bubble)
   }
 
   seen = Drawing(draw(grid, bubble, countdown))
   expect seen.images.size == 7
-  for at, (title, nanometers, age) in moments {
+  for at, stage in stages {
     picture = seen.images[1 + at]
     (x, y) = picture.middle()
-    expect picture.shows(x, y, Patch { nanometers: F64(nanometers), facing: 1 })
-
-    is_counted_down = ending == "Pop!" and title != ending
-    when = if is_counted_down {
-      "{16 - age.seconds()}.00 s left"
-    } else {
-      "at {age.seconds()}.00 s"
-    }
-
-    below = seen.labels.filter(label => label.x == x and label.y > y).map(label => label.words)
-    expect below == [title, when, "{nanometers} nm"]
+    nanometers = F64(stage.apparent)
+    expect picture.shows(x, y, Patch { nanometers, facing: 1 })
+    expect seen.caption_of(picture) == stage.caption(ending, nanometers)
   }
 
   expect seen.hole_rings == if ending == "Pop!" { [seen.images[6].middle()] } else { [] }
@@ -161,34 +171,27 @@ test "any spot that thickens into magenta, or later past it, gets the warning, a
 // The watched spot is in another cell at each moment. The bottom is thinner, and out of sight.
 test "with a seat, each picture is from there, upright, with an arrow at the spot as it was then" {
   (ending, last_at_bottom) = each(("Pop!", 14), ("Whole", 20))
-  moments = [
-    ("Magenta", 400),
-    ("Yellow", 330),
-    ("Blue", 230),
-    ("Gold", 150),
-    ("Silver", 70),
-    (ending, 120),
-  ]
+  stages = stages_until(ending, apparent: 120)
   (grid, seat) = (Grid(1), seat_at(12.5, 140))
   centers = grid.finest().centers
   in_sight =
     List.filled_by(42, cell => cell).filter(cell => degrees_from(seat.place, centers[cell]) < 70)
 
   var countdown = Countdown(seat), bubble = Bubble(grid, ordinary), films = List<List<F64>>()
-  for at, (title, apparent) in moments {
+  for at, stage in stages {
     angle = degrees_from(seat.place, centers[in_sight[at]])
-    nanometers = (F64(apparent) / apparent_thickness_at(1, angle)).to_int_clamped()
-    var film = List.filled(42, apparent * 3 / 2)
+    nanometers = (F64(stage.apparent) / apparent_thickness_at(1, angle)).to_int_clamped()
+    var film = List.filled(42, stage.apparent * 3 / 2)
     film[in_sight[at]] = nanometers
-    film[1] = if title == ending { last_at_bottom } else { 20 }
-    bubble = uneven(grid, ordinary, film, at * 1s)
+    film[1] = if stage.title == ending { last_at_bottom } else { 20 }
+    bubble = uneven(grid, ordinary, film, stage.age)
     countdown.watch(grid, bubble)
     films.push(film.map(thickness => F64(thickness)))
   }
 
   seen = Drawing(draw(grid, bubble, countdown))
   expect seen.images.size == 7 and seen.arrows.size == 6 and seen.hole_rings.is_empty()
-  for at, (title, _) in moments {
+  for at, stage in stages {
     picture = seen.images[1 + at]
     spot = picture.position_of(centers[in_sight[at]], seat.place)
     expect seen.arrows[at].points_at(spot) and not seen.arrows[at].covers(spot)
@@ -202,9 +205,7 @@ test "with a seat, each picture is from there, upright, with an arrow at the spo
     patch = Patch { nanometers: grid.locate(point).mix(films[at]), facing }
     expect picture.color_at(column, row) == optics.color(patch)
 
-    when = if ending == "Pop!" and title != ending { "{5 - at}.00 s left" } else { "at {at}.00 s" }
-    below = seen.labels.filter(label => label.x == x and label.y > y).map(label => label.words)
-    expect below == [title, when, "{films[at][in_sight[at]]} nm"]
+    expect seen.caption_of(picture) == stage.caption(ending, films[at][in_sight[at]])
   }
 }
 

@@ -175,35 +175,23 @@ fn expect_watched(seen: Drawing, seat: Seat, center: Vector, nanometers: Int) {
   for y in strip.top..strip.top + strip.height { expect strip.shows(marker, y, patch) }
 }
 
-// The bottom is thinner still, and out of sight.
+// A chosen spot is the thickest cell, and any other is the thinnest in clear sight. The bottom is
+// thinner still and out of sight, and in every third frame it has failed.
 test "the arrow and the marker are at the watched spot's color, wherever it is in clear sight" {
-  set_time_limit(120s)
+  set_time_limit(240s)
+  is_chosen = each(false, true)
   (grid, seat) = (Grid(1), seat_at(20, 30))
-  cameras = Cameras(grid, seat)
+  var cameras = Cameras(grid, seat)
   for cell, center in grid.finest().centers {
-    angle = degrees_from(seat.place, center)
-    if angle > 70.001 { continue }
+    if degrees_from(seat.place, center) > 70.001 { continue }
     nanometers = [100, 200, 300, 500][cell % 4]
-    var film = List.filled(42, nanometers * 3 / 2)
+    var film = List.filled(42, if is_chosen { nanometers * 2 / 3 } else { nanometers * 3 / 2 })
     film[cell] = nanometers
     film[1] = if cell % 3 == 0 { 0 } else { 20 }
-    seen = Drawing(cameras.draw(grid, uneven(grid, ordinary, film)))
-    expect_watched(seen, seat, center, nanometers)
-  }
-}
+    if is_chosen {
+      cameras = Cameras(grid, seat.watching(grid, sphere.place_of(center)))
+    }
 
-// The chosen cell is the thickest, and in every third frame the bottom has failed.
-test "the arrow and the marker are at a chosen spot's color, though others look thinner" {
-  set_time_limit(120s)
-  (grid, seat) = (Grid(1), seat_at(20, 30))
-  for cell, center in grid.finest().centers {
-    angle = degrees_from(seat.place, center)
-    if angle > 70.001 { continue }
-    nanometers = [100, 200, 300, 500][cell % 4]
-    var film = List.filled(42, nanometers * 2 / 3)
-    film[cell] = nanometers
-    film[1] = if cell % 3 == 0 { 0 } else { 20 }
-    cameras = Cameras(grid, seat.watching(grid, sphere.place_of(center)))
     seen = Drawing(cameras.draw(grid, uneven(grid, ordinary, film)))
     expect_watched(seen, seat, center, nanometers)
   }
