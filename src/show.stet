@@ -4,32 +4,19 @@ import ./audience { Seat }
 import ./bubble { Bubble }
 import ./chart
 import ./countdown { Countdown }
+import ./folder {
+  Refusal, chart_name, frame_name, lock_folder, remove_earlier_pictures, save_chart, save_frame,
+  was_removed,
+}
 import ./frame { Cameras }
 import ./grid { Grid }
 import ./recipe { Recipe }
-import ./svg
 import ./view { View }
 import ./words
-
-const chart_name = "chart.svg"
 
 pub type Interval = Duration where it > 0s, "must be more than 0s"
 
 pub data Schedule { between_frames: Interval, time_limit: Interval }
-
-pub type Refusal = folder_in_use | folder_removed(name: Text) | file_in_the_way(name: Text)
-
-pub Refusal is Shown {
-  fn text(self) -> LogLine {
-    match self {
-      :folder_in_use =>
-        "another run is saving its pictures in that folder. Wait for it, or choose another"
-      :folder_removed(name) => "the folder {name} was removed during the run"
-      :file_in_the_way(name) =>
-        "{name} is in the way, and isn't from an earlier run. Move it, or choose another folder"
-    }
-  }
-}
 
 // Returns a summary for the performer.
 pub fn perform(path: Path, grid: Grid, recipe: Recipe, schedule: Schedule, seat: Seat?) -> Text {
@@ -65,29 +52,23 @@ pub fn perform(path: Path, grid: Grid, recipe: Recipe, schedule: Schedule, seat:
   }
 }
 
-// A failure's own reason can't tell, since a save that loses its folder may say that it's busy.
-fn was_removed(folder: io.Folder) -> Bool {
-  _ = folder.list_names() catch e { return e.reason == :missing }
-  false
-}
-
 fn follow(folder: io.Folder, grid: Grid, recipe: Recipe, schedule: Schedule, seat: Seat?) -> Text {
   // No frame follows one of a popped bubble.
-  claim before save_frame(_, _, _, _, _) {
-    every save_frame(bubble: shown) returned _ { not shown.has_popped() }
+  claim before add_frame(_, _, _, _, _) {
+    every add_frame(bubble: shown) returned _ { not shown.has_popped() }
   }
 
   // The frames are numbered 0, 1, 2 and so on, and a higher number shows a later step.
-  claim before save_frame(_, number, _, _, _) { number == save_frame.calls.size }
-  claim before save_frame(_, number, _, _, next) {
-    every save_frame(_, earlier, _, _, shown) returned _ {
+  claim before add_frame(_, number, _, _, _) { number == add_frame.calls.size }
+  claim before add_frame(_, number, _, _, next) {
+    every add_frame(_, earlier, _, _, shown) returned _ {
       earlier < number and shown.steps < next.steps
     }
   }
 
   // The last frame is of the pop, unless the time ran out first.
   claim if succeeds {
-    last save_frame(bubble: shown) returned _
+    last add_frame(bubble: shown) returned _
       and (shown.has_popped() or shown.age >= schedule.time_limit)
   }
 
@@ -107,17 +88,17 @@ fn follow(folder: io.Folder, grid: Grid, recipe: Recipe, schedule: Schedule, sea
   claim before Bubble.step(stepped, _) { stepped.age < schedule.time_limit }
 
   // No frame is saved among an earlier run's, and none of this run's is removed.
-  claim before save_frame(into, _, _, _, _) {
+  claim before add_frame(into, _, _, _, _) {
     identical(into, folder) and remove_earlier_pictures(folder) returned _
   }
 
-  claim before remove_earlier_pictures(_) { save_frame never called and save_chart never called }
+  claim before remove_earlier_pictures(_) { add_frame never called and save_chart never called }
 
   // The folder is locked against other runs before anything in it changes.
   claim before remove_earlier_pictures(_) { lock_folder(folder) returned _ }
 
-  claim never uses io.Folder.save_new except [save_frame, save_chart]
-  claim never uses files except [lock_folder, remove_earlier_pictures, save_frame, save_chart]
+  claim never uses io.Folder.save_new except [add_frame, save_chart]
+  claim never uses files except [lock_folder, remove_earlier_pictures, add_frame, save_chart]
 
   _lock = lock_folder(folder)
   remove_earlier_pictures(folder)
@@ -127,7 +108,7 @@ fn follow(folder: io.Folder, grid: Grid, recipe: Recipe, schedule: Schedule, sea
     countdown.watch(grid, bubble)
     is_over = bubble.has_popped() or bubble.age >= schedule.time_limit
     if is_over or bubble.age >= next_frame {
-      save_frame(folder, frames, cameras, grid, bubble)
+      add_frame(folder, frames, cameras, grid, bubble)
       frames += 1
       next_frame = bubble.age.round_down(schedule.between_frames) + schedule.between_frames
     }
@@ -140,92 +121,16 @@ fn follow(folder: io.Folder, grid: Grid, recipe: Recipe, schedule: Schedule, sea
   ([summary(grid, bubble, frames)] + lines_from_seat(grid, bubble, countdown)).join("\n")
 }
 
-// Keeps other runs out until the lock is dropped. It's none on a disk that has no locks.
-fn lock_folder(folder: io.Folder) -> io.Lock? {
-  claim if succeeds {
-    io.Folder.lock returned _ or io.Folder.lock failed io.Error { reason: :unsupported, .. }
+fn add_frame(folder: io.Folder, number: Int, cameras: Cameras, grid: Grid, bubble: Bubble) {
+  // It saves just this bubble's picture, under this number.
+  claim before save_frame(into, numbered, source) {
+    identical(into, folder) and numbered == number and source == cameras.draw(grid, bubble)
   }
 
-  claim never uses files except [io.Folder.lock]
+  claim if succeeds { save_frame returned _ }
+  claim never uses files except [save_frame]
 
-  folder.lock(0s) catch e {
-    match e.reason {
-      :unsupported => return none
-      :busy => fail Refusal.folder_in_use
-      else => fail e
-    }
-  }
-}
-
-// Frames left by a longer-lived bubble would seem to follow this one's pop.
-fn remove_earlier_pictures(folder: io.Folder) {
-  // It removes nothing but the chart and the frames in this folder.
-  claim before io.Folder.remove(from, name, _) {
-    identical(from, folder) and (name == chart_name or is_frame_name(name))
-  }
-
-  // A name isn't enough, since the performer or another program may have used it too.
-  claim before io.Folder.remove(_, name, _) { is_our_picture(folder, name) returned true }
-
-  claim never uses files except [files.read, io.Folder.remove, io.Folder.sync]
-
-  names = folder.list_names().filter(name => name == chart_name or is_frame_name(name))
-  for name in names {
-    if not is_our_picture(folder, name) { fail Refusal.file_in_the_way(name) }
-  }
-
-  for name in names { folder.remove(name, durable: false) }
-  folder.sync()  // Otherwise a power cut could undo the removals, and yet keep the new frames.
-}
-
-fn is_our_picture(folder: io.Folder, name: Str) -> Bool {
-  found = folder.stat(name) else fail folder.error(name, :missing)
-  if found.kind != :file { return false }
-  folder.open(name).read_exact(0, svg.opening_size) is some(opening) and svg.is_our_opening(opening)
-}
-
-fn is_frame_name(name: Str) -> Bool {
-  // Only a name that a run could give is a frame's.
-  claim if result {
-    any given: Int { given >= 0 and name == frame_name(given) }
-  }
-
-  digits = name.trim_prefix("frame-").trim_suffix(".svg").trim_chars("x")
-  number = digits.to_int() else return false
-  number >= 0 and name == frame_name(number)
-}
-
-// There's an x for each digit past the fourth, or frame 10000 would be listed before frame 9999.
-fn frame_name(number: Int) -> Text {
-  digits = number.zero_pad(4)
-  marks = "x".repeat(digits.size - 4)
-  "frame-{marks}{digits}.svg"
-}
-
-fn save_frame(folder: io.Folder, number: Int, cameras: Cameras, grid: Grid, bubble: Bubble) {
-  // It saves just this bubble's picture, under this number's name.
-  claim before io.Folder.save_new(into, name, contents, _, _) {
-    identical(into, folder)
-      and name == frame_name(number)
-      and contents == cameras.draw(grid, bubble).bytes
-  }
-
-  claim if succeeds { io.Folder.save_new returned _ }
-  claim never uses files except [io.Folder.save_new]
-
-  folder.save_new(frame_name(number), cameras.draw(grid, bubble))
-}
-
-fn save_chart(folder: io.Folder, source: Str) {
-  // It saves just the chart, so it can't add a frame after the pop or remove anything.
-  claim before io.Folder.save_new(into, name, contents, _, _) {
-    identical(into, folder) and name == chart_name and contents == source.bytes
-  }
-
-  claim if succeeds { io.Folder.save_new returned _ }
-  claim never uses files except [io.Folder.save_new]
-
-  folder.save_new(chart_name, source)
+  save_frame(folder, number, cameras.draw(grid, bubble))
 }
 
 fn summary(grid: Grid, bubble: Bubble, frames: Int) -> Text {

@@ -1,7 +1,10 @@
 import crc
 import file_details
 import system { FakeDisk }
+import ./grid { Grid }
+import ./recipe { Recipe }
 import ./samples { ordinary }
+import ./show { Schedule, perform }
 
 const every_step = Schedule { between_frames: 1us, time_limit: 1m }
 const earlier_names: List<Text> = ["chart.svg", "frame-0001.svg", "frame-x10000.svg"]
