@@ -6,6 +6,7 @@ import ./puff { Puff }
 import ./recipe { Centimeters, Evaporation, Nanometers, Puffs, Recipe, Syrupiness }
 import ./show { Interval, Schedule }
 import ./sphere { Place }
+import ./summary
 
 const usual_puffs: List<Puff> = [
   Puff { time: 3s, place: Place { latitude: 0, longitude: -35 }, heading: 20, strength: 5 },
@@ -85,10 +86,10 @@ fn main() -> u8 {
   grid = Grid(options.detail)
   seat = options.checked_seat(grid) catch e { return cli.report(e) }
   folder = options.folder.path()
-  summary = show.perform(folder, grid, options.recipe(), schedule, seat) catch e {
+  outcome = show.perform(folder, grid, options.recipe(), schedule, seat) catch e {
     return io.report(1, "bubble: {e}")
   }
 
-  Console.print(summary)
+  Console.print(summary.text(grid, outcome))
   0
 }

@@ -5,21 +5,21 @@ import ./bubble { Bubble }
 import ./chart
 import ./countdown { Countdown }
 import ./folder {
-  Refusal, chart_name, frame_name, lock_folder, remove_earlier_pictures, save_chart, save_frame,
-  was_removed,
+  Refusal, lock_folder, remove_earlier_pictures, save_chart, save_frame, was_removed,
 }
 import ./frame { Cameras }
 import ./grid { Grid }
 import ./recipe { Recipe }
 import ./view { View }
-import ./words
 
 pub type Interval = Duration where it > 0s, "must be more than 0s"
 
 pub data Schedule { between_frames: Interval, time_limit: Interval }
 
-// Returns a summary for the performer.
-pub fn perform(path: Path, grid: Grid, recipe: Recipe, schedule: Schedule, seat: Seat?) -> Text {
+// The bubble as it ended, its countdown, and how many frames were saved.
+pub data Outcome { bubble: Bubble, countdown: Countdown, frames: Int }
+
+pub fn perform(path: Path, grid: Grid, recipe: Recipe, schedule: Schedule, seat: Seat?) -> Outcome {
   // The path is looked up only once, since it may later lead to another run's folder.
   claim io.Folder.open_or_create.calls.size <= 1
   claim never uses files except [
@@ -52,7 +52,13 @@ pub fn perform(path: Path, grid: Grid, recipe: Recipe, schedule: Schedule, seat:
   }
 }
 
-fn follow(folder: io.Folder, grid: Grid, recipe: Recipe, schedule: Schedule, seat: Seat?) -> Text {
+fn follow(
+  folder: io.Folder,
+  grid: Grid,
+  recipe: Recipe,
+  schedule: Schedule,
+  seat: Seat?,
+) -> Outcome {
   // No frame follows one of a popped bubble.
   claim before add_frame(_, _, _, _, _) {
     every add_frame(bubble: shown) returned _ { not shown.has_popped() }
@@ -118,7 +124,7 @@ fn follow(folder: io.Folder, grid: Grid, recipe: Recipe, schedule: Schedule, sea
   }
 
   save_chart(folder, chart.draw(grid, bubble, countdown))
-  ([summary(grid, bubble, frames)] + lines_from_seat(grid, bubble, countdown)).join("\n")
+  Outcome { bubble, countdown, frames }
 }
 
 fn add_frame(folder: io.Folder, number: Int, cameras: Cameras, grid: Grid, bubble: Bubble) {
@@ -131,39 +137,4 @@ fn add_frame(folder: io.Folder, number: Int, cameras: Cameras, grid: Grid, bubbl
   claim never uses files except [save_frame]
 
   save_frame(folder, number, cameras.draw(grid, bubble))
-}
-
-fn summary(grid: Grid, bubble: Bubble, frames: Int) -> Text {
-  when = "{words.seconds(bubble.age)} (step {bubble.steps})"
-  count = frames.with_noun("frame", "frames")
-  ending = if bubble.hole_center(grid) is some(point) {
-    "Popped after {when}, {words.place(point)}."
-  } else {
-    "Still whole after {when}. Raise --time-limit to follow it further."
-  }
-
-  """
-    {ending}
-    Saved {count} and {chart_name}. The last is {frame_name(frames - 1)}.
-    Liquid, in attoliters:
-      at the start {column(bubble.film.at_start)}
-      evaporated   {column(bubble.film.evaporated)}
-      dripped      {column(bubble.film.dripped)}
-      in the film  {column(bubble.film.cells.sum())}
-    """
-}
-
-fn column(units: Int) -> Text { units.with_commas().pad_start(23) }
-
-fn lines_from_seat(grid: Grid, bubble: Bubble, countdown: Countdown) -> List<Text> {
-  seat = countdown.seat else return []
-  var lines: List<Text> = ["From the seat:"]
-  for seen in countdown.sightings {
-    thickness = words.thickness(seen.spot.nanometers)
-    lines.push("  {seen.warning.title}: {seen.when(bubble)}, {thickness}")
-  }
-
-  if countdown.sightings.is_empty() { lines.push("  No warning colors.") }
-  if bubble.hole_center(grid) is some(point) { lines.push("  {words.hole_zone(seat, point)}") }
-  lines
 }
