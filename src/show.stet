@@ -19,8 +19,10 @@ pub data Schedule { between_frames: Interval, time_limit: Interval }
 // The bubble as it ended, its countdown, and how many frames were saved.
 pub data Outcome { bubble: Bubble, countdown: Countdown, frames: Int }
 
+// One whole run. It gets the folder ready, and keeps other runs out of it while `follow` fills it.
 pub fn perform(path: Path, grid: Grid, recipe: Recipe, schedule: Schedule, seat: Seat?) -> Outcome {
-  // The path is looked up only once, since it may later lead to another run's folder.
+  // The path is looked up only once, since it may later lead to another run's folder. The list
+  // names every kind of file call that's made, however deep, and only its first takes a path.
   claim io.Folder.open_or_create.calls.size <= 1
   claim never uses files except [
     io.Folder.open_or_create,
@@ -34,7 +36,7 @@ pub fn perform(path: Path, grid: Grid, recipe: Recipe, schedule: Schedule, seat:
     io.Folder.save_new,
   ]
 
-  // It follows one bubble, as it was asked to, and changes nothing else in the folder.
+  // It follows one bubble, as it was asked to.
   claim before follow(_, on, made_by, timed_by, seen_from) {
     follow never called
       and identical(on, grid)
@@ -43,15 +45,36 @@ pub fn perform(path: Path, grid: Grid, recipe: Recipe, schedule: Schedule, seat:
       and identical(seen_from, seat)
   }
 
-  claim never uses files except [io.Folder.open_or_create, files.read, follow]
+  // The folder is locked against other runs before anything in it changes.
+  claim before remove_earlier_pictures(from) { lock_folder(from) returned _ }
+
+  // No picture is saved among an earlier run's, and none of this run's is removed.
+  claim before follow(into, _, _, _, _) { remove_earlier_pictures(into) returned _ }
+  claim before remove_earlier_pictures(_) { follow never called }
+
+  // The first list would allow a save or a removal anywhere. This one keeps them to the functions
+  // whose claims say what they may change. It lets off all that those call, so both are needed.
+  claim never uses files except [
+    io.Folder.open_or_create,
+    files.read,
+    lock_folder,
+    remove_earlier_pictures,
+    follow,
+  ]
 
   folder = io.Folder.open_or_create(path)
-  follow(folder, grid, recipe, schedule, seat) catch e {
+  {
+    _lock = lock_folder(folder)
+    remove_earlier_pictures(folder)
+    follow(folder, grid, recipe, schedule, seat)
+  } catch e {
     if was_removed(folder) { fail Refusal.folder_removed(folder.name) }
     fail e
   }
 }
 
+// Steps the bubble to its end, and draws its frames and then its chart. `perform` has already
+// locked and cleared the folder, so the claims here are about what the pictures show.
 fn follow(
   folder: io.Folder,
   grid: Grid,
@@ -93,21 +116,11 @@ fn follow(
   // No step begins once the time has run out.
   claim before Bubble.step(stepped, _) { stepped.age < schedule.time_limit }
 
-  // No frame is saved among an earlier run's, and none of this run's is removed.
-  claim before add_frame(into, _, _, _, _) {
-    identical(into, folder) and remove_earlier_pictures(folder) returned _
-  }
+  // All that it does with files is to add its pictures to this folder.
+  claim before add_frame(into, _, _, _, _) { identical(into, folder) }
+  claim before save_chart(into, _) { identical(into, folder) }
+  claim never uses files except [add_frame, save_chart]
 
-  claim before remove_earlier_pictures(_) { add_frame never called and save_chart never called }
-
-  // The folder is locked against other runs before anything in it changes.
-  claim before remove_earlier_pictures(_) { lock_folder(folder) returned _ }
-
-  claim never uses io.Folder.save_new except [add_frame, save_chart]
-  claim never uses files except [lock_folder, remove_earlier_pictures, add_frame, save_chart]
-
-  _lock = lock_folder(folder)
-  remove_earlier_pictures(folder)
   cameras = Cameras(grid, seat)
   var bubble = Bubble(grid, recipe), countdown = Countdown(seat), frames = 0, next_frame = 0s
   loop {
