@@ -77,32 +77,31 @@ fn draw_countdown(edit page: Page, grid: Grid, bubble: Bubble, countdown: Countd
 
 // A thicker film has the countdown's colors too, so one color alone doesn't tell the time left.
 fn advice_on_order(countdown: Countdown) -> Str? {
-  // There's a line just when there are colors, and it names a start just when one is magenta and
-  // the spot doesn't thicken. If it does, there's a warning instead.
+  spec has_magenta = countdown.sightings.any(seen => seen.warning == :magenta)
+
+  // There's a line just when there are colors.
   claim (result is none) == countdown.sightings.is_empty()
+
+  // With magenta, the line warns if the spot thickens, and otherwise says where to start. Without
+  // magenta, it does neither.
   claim if result is some(line) {
-    has_magenta = countdown.sightings.any(seen => seen.warning == :magenta)
     line.starts_with("Colors repeat")
-      and line.contains("Start at the bright magenta")
-        == (has_magenta and not thickens(countdown.looks))
       and line.contains("can mislead") == (has_magenta and thickens(countdown.looks))
+      and line.contains("Start") == (has_magenta and not thickens(countdown.looks))
   }
 
-  // Nobody is told to start anywhere but at the countdown's first picture.
+  // That settles when it says to start, and this where: nowhere but the countdown's first picture.
   claim if result is some(line) and line.contains("Start") {
-    line.contains("magenta") and countdown.sightings.first()?.warning == :magenta
+    line.contains("Start at the bright magenta")
+      and countdown.sightings.first()?.warning == :magenta
   }
-
-  // Nor at a magenta that the spot thickened into, or was later thicker than.
-  claim if result is some(line) and line.contains("Start") { not thickens(countdown.looks) }
 
   if countdown.sightings.is_empty() { return none }
-  if countdown.can_mislead() {
+  if not countdown.has_magenta() { return "Colors repeat, so go by their order." }
+  if countdown.spot_thickens() {
     "Colors repeat, and this spot thickens at times, so its countdown can mislead."
-  } else if countdown.has_magenta() {
-    "Colors repeat, so go by their order. Start at the bright magenta that comes straight after a deep blue."
   } else {
-    "Colors repeat, so go by their order."
+    "Colors repeat, so go by their order. Start at the bright magenta that comes straight after a deep blue."
   }
 }
 

@@ -26,15 +26,40 @@ pub fn Sighting.when(self, ended: Bubble) -> Text {
 }
 
 // The spot looked thinner than magenta before it first had that color, or thicker afterward.
+//
+// These spec functions write out the owner's 385 and 410, and don't read them from Warning as the
+// code does. That way a slip in the table breaks a proof, and doesn't change the claims too.
 pub spec fn thickens(looks: [F64]) -> Bool {
   looks.find_where(look => 385 <= look <= 410) is some(moment)
-    and (looks[..moment].any(look => look < 385) or looks[moment..].any(look => look > 410))
+    and (goes_below_magenta(looks[..moment]) or looks[moment..].any(look => look > 410))
+}
+
+spec fn reaches_magenta(looks: [F64]) -> Bool { looks.any(look => 385 <= look <= 410) }
+spec fn goes_below_magenta(looks: [F64]) -> Bool { looks.any(look => look < 385) }
+
+// All that a run has to remember of the spot's looks, to tell whether it thickens.
+type Course =
+  | above_magenta    // It has only looked thicker.
+  | missed_magenta   // It has looked thinner, and never magenta.
+  | reached_magenta  // It has looked magenta, and neither thinner before nor thicker since.
+  | thickens         // It has thickened into magenta, or later past it.
+
+fn Course.next(self, look: F64) -> Course {
+  (thinnest, thickest) = (Warning.magenta.thinnest, Warning.magenta.thickest)
+  is_magenta = thinnest <= look <= thickest
+  match self {
+    :above_magenta if look < thinnest => :missed_magenta
+    :above_magenta if is_magenta => :reached_magenta
+    :missed_magenta if is_magenta => :thickens
+    :reached_magenta if look > thickest => :thickens
+    else => self
+  }
 }
 
 pub type Countdown {
   pub readonly seat: Seat?,
   pub readonly sightings: List<Sighting>,
-  has_strayed: Bool = false,  // It looked too thin before any magenta, or too thick after it.
+  course: Course = :above_magenta,
   pub readonly looks: ProofOnly<List<F64>> = proof_only([]),  // How thick it looked at each step.
 }
   // The colors come from thickest to thinnest, and none comes twice.
@@ -57,21 +82,28 @@ pub type Countdown {
   claim if @seat?.chosen_cell is some(cell) {
     every seen in @sightings { seen.spot.cell == cell }
   }
-  // `has_strayed` takes every look into account.
-  claim if @sightings.first()?.warning == :magenta {
-    @looks.any(look => 385 <= look <= 410) and @has_strayed == thickens(@looks)
-  }
-  claim if @sightings.is_empty() {
-    not @looks.any(look => 385 <= look <= 410) and @has_strayed == @looks.any(look => look < 385)
-  }
+  // The course takes every look into account.
+  claim @course
+    == if reaches_magenta(@looks) {
+      if thickens(@looks) { Course.thickens } else { Course.reached_magenta }
+    } else {
+      if goes_below_magenta(@looks) { Course.missed_magenta } else { Course.above_magenta }
+    }
+  // Magenta is only named if the spot had it, and a spot that had it gives some color.
+  claim if @sightings.first()?.warning == :magenta { reaches_magenta(@looks) }
+  claim if reaches_magenta(@looks) { not @sightings.is_empty() }
 
 pub fn Countdown.new(seat: Seat? = none) -> Countdown { Countdown { seat, sightings: [] } }
 
 pub fn Countdown.has_magenta(self) -> Bool { @sightings.first()?.warning == :magenta }
 
-pub fn Countdown.can_mislead(self) -> Bool { @has_magenta() and @has_strayed }
+pub fn Countdown.spot_thickens(self) -> Bool {
+  claim result == thickens(@looks)
 
-// Call this at every step. It keeps the first moment of each color.
+  @course == :thickens
+}
+
+// Call this at every step. It follows the spot's course, and keeps the first moment of each color.
 pub fn Countdown.watch(edit self, grid: Grid, bubble: Bubble) {
   claim identical(@seat, old @seat)
 
@@ -90,13 +122,7 @@ pub fn Countdown.watch(edit self, grid: Grid, bubble: Bubble) {
 
   spot = audience.watched_spot(grid, bubble, @seat)
   look = spot.apparent_thickness()
-  strays = if @has_magenta() {
-    look > Warning.magenta.thickest
-  } else {
-    look < Warning.magenta.thinnest
-  }
-
-  if strays { @has_strayed = true }
+  @course = @course.next(look)
   @looks = proof_only(@looks + [look])
 
   warning = warning_for(look) else return
