@@ -14,16 +14,59 @@ const front_y = 405
 const scale_top = 745
 const scale_height = 36
 
+// The rows of words under the scale. The first is below the scale's own labels, since those can
+// stand anywhere along it.
+const about_scale_row = scale_top + scale_height + 70
+const about_seat_row = about_scale_row + 24
+const bottom_margin = 27
+
+// All that differs between a frame with a seat and one without.
+data Layout {
+  eye: Place,  // Where the big view looks from.
+  back_caption: Text,
+  spot_name: Text,
+  about_scale: Text,
+  has_arrow: Bool,
+  about_seat: Text?,
+  height: Int,
+}
+
+fn Layout.new(seen_from: Seat?) -> Layout {
+  match seen_from {
+    none => Layout {
+      eye: Place { latitude: 30, longitude: 0 },
+      back_caption: "from behind and below",
+      spot_name: "thinnest spot",
+      about_scale: "This scale is for the middle of each view. "
+        + "Toward the rim, the same color means a thicker film.",
+      has_arrow: false,
+      about_seat: none,
+      height: about_scale_row + bottom_margin,
+    }
+    some(seat) => Layout {
+      eye: seat.place,
+      back_caption: "from the far side",
+      spot_name: "watched spot",
+      about_scale: "This scale is for the spot at the arrow. "
+        + "Nearer the middle, the same color means a thinner film.",
+      has_arrow: true,
+      about_seat: words.seat(seat.place),
+      height: about_seat_row + bottom_margin,
+    }
+  }
+}
+
 // `back` is exactly opposite `front`, so one of them always shows the hole.
-pub type Cameras { seat: Seat?, front: View, top: View, back: View }
+pub type Cameras { seat: Seat?, layout: Layout, front: View, top: View, back: View }
 
 pub fn Cameras.new(grid: Grid, seat: Seat? = none) -> Cameras {
-  eye = seat?.place else Place { latitude: 30, longitude: 0 }
+  layout = Layout(seat)
   Cameras {
     seat,
-    front: View(grid, eye, 290),
+    layout,
+    front: View(grid, layout.eye, 290),
     top: View(grid, Place { latitude: 90, longitude: 0 }, 125),
-    back: View(grid, eye.opposite(), 125),
+    back: View(grid, layout.eye.opposite(), 125),
   }
 }
 
@@ -31,7 +74,7 @@ pub fn Cameras.draw(self, grid: Grid, bubble: Bubble) -> Text {
   thicknesses = bubble.thicknesses()
   hole = bubble.hole_center(grid)
   spot = audience.watched_spot(grid, bubble, @seat)
-  var page = Page(1200, if @seat is none { 878 } else { 902 })
+  var page = Page(1200, @layout.height)
 
   age = words.seconds(bubble.age)
   if hole is some(point) {
@@ -47,34 +90,24 @@ pub fn Cameras.draw(self, grid: Grid, bubble: Bubble) -> Text {
   @top.draw(edit page, 975, 240, thicknesses, hole)
   page.label(975, 388, "from above", anchor: :middle)
   @back.draw(edit page, 975, 545, thicknesses, hole)
-  back_caption = if @seat is none { "from behind and below" } else { "from the far side" }
-  page.label(975, 693, back_caption, anchor: :middle)
+  page.label(975, 693, @layout.back_caption, anchor: :middle)
 
-  draw_scale(edit page, @seat, spot, bubble.recipe.breaking)
-  if @seat is some(seat) {
+  draw_scale(edit page, @layout, spot, bubble.recipe.breaking)
+  if @layout.has_arrow {
     @front.point_at(edit page, front_x, front_y, grid.finest().centers[spot.cell], hole)
-    page.label(scale.left, scale_top + scale_height + 94, words.seat(seat.place), size: 17)
   }
 
+  if @layout.about_seat is some(line) { page.label(scale.left, about_seat_row, line, size: 17) }
   page.source()
 }
 
 // It's painted for the spot's angle, so that the marker stands on the color that the spot shows.
-fn draw_scale(edit page: Page, seat: Seat?, spot: Spot, breaking: Nanometers) {
+fn draw_scale(edit page: Page, layout: Layout, spot: Spot, breaking: Nanometers) {
   scale.draw(edit page, scale_top, List.filled(scale_height, spot.facing), breaking)
 
   x = scale.x_of(spot.nanometers)
   page.line((x, scale_top - 10), (x, scale_top + scale_height / 2), :bright, width: 3)
-  name = if seat is none { "thinnest spot" } else { "watched spot" }
-  label = "{name}: {words.thickness(spot.nanometers)}"
+  label = "{layout.spot_name}: {words.thickness(spot.nanometers)}"
   page.label(x, scale_top - 17, label, ink: :bright, anchor: :middle)
-
-  about = if seat is none {
-    "This scale is for the middle of each view. Toward the rim, the same color means a thicker film."
-  } else {
-    "This scale is for the spot at the arrow. Nearer the middle, the same color means a thinner film."
-  }
-
-  // This needs a row of its own, since the scale's labels can stand anywhere along it.
-  page.label(scale.left, scale_top + scale_height + 70, about, size: 17)
+  page.label(scale.left, about_scale_row, layout.about_scale, size: 17)
 }
