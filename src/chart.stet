@@ -5,7 +5,7 @@ import ./countdown { Countdown, Warning, thickens }
 import ./grid { Grid }
 import ./recipe { Nanometers }
 import ./scale
-import ./sphere { Vector }
+import ./sphere { Place, Vector }
 import ./svg { Ink, Page }
 import ./view { View }
 import ./words
@@ -16,8 +16,51 @@ const row_middle = 624
 const small_radius = 75
 const spacing = 170
 
+// The three rows of each countdown picture's caption, and the space that ends the countdown.
+const line_height = 24
+const title_row = row_middle + small_radius + 30
+const time_row = title_row + line_height
+const thickness_row = time_row + line_height
+const space_below_captions = 39
+
+// A seat adds a footer of two rows. The hole's is left empty if the bubble is still whole.
+const about_hole_row = thickness_row + space_below_captions
+const about_seat_row = about_hole_row + line_height
+
+// A countdown picture looks straight at its spot, or else from the seat, with an arrow at the spot.
+type Viewpoint = over_spot | from_seat(Place)
+
+data FooterLine { row: Int, words: Text, ink: Ink }
+
+// All that differs between a chart with a seat and one without.
+data Layout { advice: Text, viewpoint: Viewpoint, footer: List<FooterLine>, height: Int }
+
+fn Layout.new(seen_from: Seat?, hole: Vector?) -> Layout {
+  match seen_from {
+    none => Layout {
+      advice: "Watch the thinnest spot, usually near the top. Each picture looks straight at it.",
+      viewpoint: :over_spot,
+      footer: [],
+      height: thickness_row + space_below_captions,
+    }
+    some(seat) => Layout {
+      advice: "Watch the spot at the arrow. Each picture is from your seat.",
+      viewpoint: :from_seat(seat.place),
+      footer: footer_for(seat, hole),
+      height: about_seat_row + line_height,
+    }
+  }
+}
+
+fn footer_for(seat: Seat, hole: Vector?) -> List<FooterLine> {
+  about_seat = FooterLine { row: about_seat_row, words: words.seat(seat.place), ink: :quiet }
+  point = hole else return [about_seat]
+  [FooterLine { row: about_hole_row, words: words.hole_zone(seat, point), ink: :alarm }, about_seat]
+}
+
 pub fn draw(grid: Grid, bubble: Bubble, countdown: Countdown) -> Text {
-  var page = Page(1200, if countdown.seat is none { 814 } else { 862 })
+  layout = Layout(countdown.seat, bubble.hole_center(grid))
+  var page = Page(1200, layout.height)
   page.label(scale.left, 58, "How thick is the film?", size: 32, ink: :bright)
   page.label(
     scale.left,
@@ -28,8 +71,11 @@ pub fn draw(grid: Grid, bubble: Bubble, countdown: Countdown) -> Text {
   )
 
   draw_band(edit page, bubble.recipe.breaking)
-  draw_countdown(edit page, grid, bubble, countdown)
-  if countdown.seat is some(seat) { describe_seat(edit page, seat, bubble.hole_center(grid)) }
+  draw_countdown(edit page, layout, grid, bubble, countdown)
+  for line in layout.footer {
+    page.label(scale.left, line.row, line.words, size: 17, ink: line.ink)
+  }
+
   page.source()
 }
 
@@ -49,28 +95,28 @@ fn draw_band(edit page: Page, breaking: Nanometers) {
   }
 }
 
-fn draw_countdown(edit page: Page, grid: Grid, bubble: Bubble, countdown: Countdown) {
+fn draw_countdown(
+  edit page: Page,
+  layout: Layout,
+  grid: Grid,
+  bubble: Bubble,
+  countdown: Countdown,
+) {
   title = if bubble.has_popped() { "How long until it pops?" } else { "It hasn't popped yet" }
   page.label(scale.left, 462, title, size: 32, ink: :bright)
-  advice = if countdown.seat is none {
-    "Watch the thinnest spot, usually near the top. Each picture looks straight at it."
-  } else {
-    "Watch the spot at the arrow. Each picture is from your seat."
-  }
-
-  page.label(scale.left, 492, advice, size: 17)
+  page.label(scale.left, 492, layout.advice, size: 17)
   if advice_on_order(countdown) is some(line) { page.label(scale.left, 516, line, size: 17) }
 
   var x = scale.left + small_radius
   for seen in countdown.sightings {
-    draw_moment(edit page, x, grid, countdown.seat, seen.spot, seen.thicknesses, none)
+    draw_moment(edit page, x, grid, layout.viewpoint, seen.spot, seen.thicknesses, none)
     caption(edit page, x, seen.warning.title, seen.spot, seen.when(bubble), :bright)
     x += spacing
   }
 
   spot = audience.watched_spot(grid, bubble, countdown.seat)
   hole = bubble.hole_center(grid)
-  draw_moment(edit page, x, grid, countdown.seat, spot, bubble.thicknesses(), hole)
+  draw_moment(edit page, x, grid, layout.viewpoint, spot, bubble.thicknesses(), hole)
   (ending, ink) = if bubble.has_popped() { ("Pop!", Ink.alarm) } else { ("Whole", Ink.bright) }
   caption(edit page, x, ending, spot, "at {words.seconds(bubble.age)}", ink)
 }
@@ -109,35 +155,29 @@ fn draw_moment(
   edit page: Page,
   x: Int,
   grid: Grid,
-  seat: Seat?,
+  viewpoint: Viewpoint,
   spot: Spot,
   thicknesses: [F64],
   hole: Vector?,
 ) {
   center = grid.finest().centers[spot.cell]
-  if seat?.place is some(eye) {
-    view = View(grid, eye, small_radius)
-    view.draw(edit page, x, row_middle, thicknesses, hole)
-    view.point_at(edit page, x, row_middle, center, hole)
-  } else {
-    // The roll keeps the picture from spinning around as the spot wanders across the top.
-    eye = sphere.place_of(center)
-    view = View(grid, eye, small_radius, roll: eye.longitude)
-    view.draw(edit page, x, row_middle, thicknesses, hole)
+  match viewpoint {
+    :over_spot => {
+      // The roll keeps the picture from spinning around as the spot wanders across the top.
+      eye = sphere.place_of(center)
+      view = View(grid, eye, small_radius, roll: eye.longitude)
+      view.draw(edit page, x, row_middle, thicknesses, hole)
+    }
+    :from_seat(eye) => {
+      view = View(grid, eye, small_radius)
+      view.draw(edit page, x, row_middle, thicknesses, hole)
+      view.point_at(edit page, x, row_middle, center, hole)
+    }
   }
-}
-
-fn describe_seat(edit page: Page, seat: Seat, hole: Vector?) {
-  if hole is some(point) {
-    page.label(scale.left, 814, words.hole_zone(seat, point), size: 17, ink: :alarm)
-  }
-
-  page.label(scale.left, 838, words.seat(seat.place), size: 17)
 }
 
 fn caption(edit page: Page, x: Int, title: Str, spot: Spot, when: Str, ink: Ink) {
-  top = row_middle + small_radius
-  page.label(x, top + 30, title, size: 20, ink: ink, anchor: :middle)
-  page.label(x, top + 54, when, size: 17, ink: ink, anchor: :middle)
-  page.label(x, top + 76, words.thickness(spot.nanometers), anchor: :middle)
+  page.label(x, title_row, title, size: 20, ink: ink, anchor: :middle)
+  page.label(x, time_row, when, size: 17, ink: ink, anchor: :middle)
+  page.label(x, thickness_row, words.thickness(spot.nanometers), anchor: :middle)
 }
