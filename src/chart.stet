@@ -20,7 +20,7 @@ const spacing = 170
 const line_height = 24
 const title_row = row_middle + small_radius + 30
 const time_row = title_row + line_height
-const thickness_row = time_row + line_height
+const thickness_row = time_row + 22  // Its letters are smaller.
 const space_below_captions = 39
 
 // A seat adds a footer of two rows. The hole's is left empty if the bubble is still whole.

@@ -232,3 +232,13 @@ test "with a seat, the chart keeps its band, gives the seat and says to watch th
     label => label.words.contains("thinnest") or label.words.contains("The hole")
   )
 }
+
+test "a seat makes the page taller by its two rows, and moves no caption" {
+  grid = Grid(0)
+  bubble = spotted(grid, ordinary, 0, 14, elsewhere: 800)
+  plain = Drawing(draw(grid, bubble, Countdown()))
+  seated = Drawing(draw(grid, bubble, Countdown(seat_at(90, 0))))
+  expect (plain.height, seated.height) == (814, 862)
+  expect plain.label("14 nm").y == 775 and seated.label("14 nm").y == 775
+  expect seated.labels.map(label => label.y).filter(row => row > 775) == [814, 838]
+}
