@@ -44,6 +44,14 @@ type Course =
   | reached_magenta  // It has looked magenta, and neither thinner before nor thicker since.
   | thickens         // It has thickened into magenta, or later past it.
 
+spec fn course_of(looks: [F64]) -> Course {
+  if reaches_magenta(looks) {
+    if thickens(looks) { :thickens } else { :reached_magenta }
+  } else {
+    if goes_below_magenta(looks) { :missed_magenta } else { :above_magenta }
+  }
+}
+
 fn Course.next(self, look: F64) -> Course {
   (thinnest, thickest) = (Warning.magenta.thinnest, Warning.magenta.thickest)
   is_magenta = thinnest <= look <= thickest
@@ -83,12 +91,7 @@ pub type Countdown {
     every seen in @sightings { seen.spot.cell == cell }
   }
   // The course takes every look into account.
-  claim @course
-    == if reaches_magenta(@looks) {
-      if thickens(@looks) { Course.thickens } else { Course.reached_magenta }
-    } else {
-      if goes_below_magenta(@looks) { Course.missed_magenta } else { Course.above_magenta }
-    }
+  claim @course == course_of(@looks)
   // Magenta is only named if the spot had it, and a spot that had it gives some color.
   claim if @sightings.first()?.warning == :magenta { reaches_magenta(@looks) }
   claim if reaches_magenta(@looks) { not @sightings.is_empty() }
